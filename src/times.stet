@@ -1,0 +1,111 @@
+// The types of time that a ruler can be labeled in.
+part of timeline
+
+import time
+import ./labels { micros_per_day }
+
+// A type of time. Int, Duration, Moment, time.Date and time.TimeOfDay have it, and you can give it
+// to a type of your own.
+pub trait Time: Plain + Equal {
+  // Counts the type's smallest unit from some fixed time. A later time has a larger count.
+  to_ticks(self) -> Int uses nothing
+
+  // Undoes `to_ticks`, or returns none if the type has no such time.
+  from_ticks(ticks: Int) -> Self? uses nothing
+
+  // Reads a ruler's label. It may leave out what it shares with the label before it.
+  read_label(label: Str, previous: Self?) -> Self? uses nothing
+
+  // Reads a ruler's step, as a number of ticks.
+  read_step(step: Str) -> Int? uses nothing
+
+  // Writes the time for a message.
+  label(self) -> Text uses nothing
+}
+
+// Labels and steps are whole numbers, such as clock cycles.
+Int is Time {
+  fn to_ticks(self) -> Int { self }
+  fn from_ticks(ticks: Int) -> Int? { ticks }
+  fn read_label(label: Str, _previous: Int?) -> Int? { label.to_int() }
+  fn read_step(step: Str) -> Int? { step.to_int() }
+  fn label(self) -> Text { "{self}" }
+}
+
+// Labels and steps are lengths such as 0, 250ms or 1h30m.
+Duration is Time {
+  fn to_ticks(self) -> Int { @micros() }
+  fn from_ticks(ticks: Int) -> Duration? { Duration.checked_from_micros(ticks) }
+
+  fn read_label(label: Str, _previous: Duration?) -> Duration? {
+    Duration.checked_from_micros(try labels.read_length(label))
+  }
+
+  fn read_step(step: Str) -> Int? { labels.read_length(step) }
+  fn label(self) -> Text { time.format_duration(self) }
+}
+
+// Labels are such as 9:30 or 09:30:15.250, and stay within one day.
+time.TimeOfDay is Time {
+  fn to_ticks(self) -> Int { @ms_since_midnight() }
+
+  fn from_ticks(ticks: Int) -> time.TimeOfDay? {
+    if 0 <= ticks < micros_per_day / 1000 {
+      time.TimeOfDay.from_ms_since_midnight(ticks)
+    } else {
+      none
+    }
+  }
+
+  fn read_label(label: Str, _previous: time.TimeOfDay?) -> time.TimeOfDay? {
+    time.TimeOfDay.from_ms_since_midnight(try in_whole(try labels.read_clock(label), 1000))
+  }
+
+  fn read_step(step: Str) -> Int? { in_whole(try labels.read_length(step), 1000) }
+  fn label(self) -> Text { labels.write_clock(@ms_since_midnight() * 1000) }
+}
+
+// Labels are such as 2027-03-01, and a step is a whole number of days, such as 1d or 2w.
+time.Date is Time {
+  fn to_ticks(self) -> Int { @day_number() }
+
+  fn from_ticks(ticks: Int) -> time.Date? {
+    time.Date.from_day_number(try time.DayNumber.of(ticks))
+  }
+
+  fn read_label(label: Str, _previous: time.Date?) -> time.Date? { time.Date.parse(label) }
+  fn read_step(step: Str) -> Int? { in_whole(try labels.read_length(step), micros_per_day) }
+  fn label(self) -> Text { "{self}" }
+}
+
+// Labels are in UTC: 2027-03-01T09:30, 2027-03-01 for its midnight, or 09:30 on the same date as
+// the label before.
+Moment is Time {
+  fn to_ticks(self) -> Int { @micros() }
+  fn from_ticks(ticks: Int) -> Moment? { Moment.checked_from_micros(ticks) }
+
+  fn read_label(label: Str, previous: Moment?) -> Moment? {
+    if time.Date.parse(label) is some(date) { return date.start_of_day() }
+    (midnight, clock) = match label.cut('T') {
+      (date, some(clock)) => ((try time.Date.parse(date)).start_of_day(), clock)
+      (clock, none) => ((try previous).round_down(24h), clock)
+    }
+
+    midnight + (try labels.read_clock(clock.trim_suffix("Z"))) * 1us
+  }
+
+  fn read_step(step: Str) -> Int? { labels.read_length(step) }
+  fn label(self) -> Text {
+    // A Moment can be outside the years that a Date covers.
+    day = time.DayNumber.of(@micros().floor_div(micros_per_day))
+      else return "1970-01-01 + {@micros()}us"
+    "{time.Date.from_day_number(day)}T{labels.write_clock(@micros().floor_mod(micros_per_day))}"
+  }
+}
+
+// Converts microseconds to a larger unit, or returns none if that would round them.
+fn in_whole(micros: Int, unit: Int) -> Int? {
+  require unit > 0
+
+  if micros % unit == 0 { micros / unit } else { none }
+}
