@@ -21,8 +21,8 @@ pub type Place = on(Size) | between(i128, i128) | in_break(i128, i128) | before_
 // A label that contradicts the columns to its left.
 pub data Contradiction { column: Size, kind: ContradictionKind }
 
-// `off_scale` holds the tick that the label should have, and `not_later` the last before the break.
-pub type ContradictionKind = off_scale(i128) | not_later(i128)
+// `off_scale` holds the tick that the label should have. `not_later` is for one after a break.
+pub type ContradictionKind = off_scale(i128) | not_later
 
 // Lays out a ruler that has one sign for each column.
 pub fn Scale.new(signs: [Sign], step: Step) -> Scale fails Contradiction {
@@ -58,7 +58,7 @@ pub fn Scale.new(signs: [Sign], step: Step) -> Scale fails Contradiction {
 
         if tick <= last.tick {
           prove not is_consistent(signs, step, column)
-          fail Contradiction { column, kind: :not_later(last.tick) }
+          fail Contradiction { column, kind: :not_later }
         }
 
         Column { tick, has_time: true }

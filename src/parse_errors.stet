@@ -1,0 +1,39 @@
+// Why a diagram is refused.
+part of timeline
+
+// The line and the column count from 1, and the column is as it appears on a screen.
+pub data ParseError { line: Int, column: Int, problem: ParseProblem }
+
+pub type ParseProblem =
+  | no_ruler
+  | no_separator
+  | not_one_column(Char)
+  | bad_label(Text)
+  | bad_step(Text)
+  | missing_step
+  | uneven_step
+  | off_scale(Text?)  // The time that the scale gives the label's column, if its type has one.
+  | not_later
+  | stray_break
+
+ParseError is Shown {
+  fn text(self) -> Text { "line {@line}, column {@column}: {@problem}" }
+}
+
+ParseProblem is Shown {
+  fn text(self) -> Text {
+    match self {
+      :no_ruler => "a diagram has to begin with a ruler, such as `5 | 0   20`"
+      :no_separator => "this line needs a `|` after its name"
+      :not_one_column(char) => "U+{Int(char).hex(4).upper_ascii()} isn't one column wide"
+      :bad_label(label) => "can't read `{label}` as an exact time"
+      :bad_step(step) => "can't read `{step}` as an exact step that's more than zero"
+      :missing_step => "the ruler needs a step before its `|`, or two labels with no break between"
+      :uneven_step => "the time since the last label doesn't divide evenly among the columns"
+      :off_scale(some(expected)) => "this label contradicts the scale, which puts {expected} here"
+      :off_scale(none) => "this label contradicts the scale, which has run out of times by here"
+      :not_later => "this label has to be later than every column to its left"
+      :stray_break => "a break has to be between two labels"
+    }
+  }
+}

@@ -1,0 +1,90 @@
+import time { Date, TimeOfDay }
+import timeline { ParseError, Time }
+
+// The time of each column, with `~` for one that has none.
+fn columns<T: Time>(ruler: Str, count: Size) -> Text {
+  diagram = timeline.parse<T>(ruler)
+  List.filled_by(count, column => diagram.time_at(column).map(at => at.label()) else "~").join(" ")
+}
+
+fn refusal<T: Time>(ruler: Str) -> Text {
+  _ = timeline.parse<T>(ruler) catch error { return "{error}" }
+  "accepted"
+}
+
+test "the step is written in the margin, or comes from two labels" {
+  expect columns<Int>(each("5 | -5 10", "| -5 10", "  |-5 10", "5|   -5 10 # ms"), 6)
+    == "-5 0 5 10 15 ~"
+}
+
+test "a break skips to the next label, and the step stays the same" {
+  expect columns<Int>("| 0 4 ~ 101 109", 11) == "0 2 4 6 ~ ~ 101 103 105 107 109"
+  expect columns<Int>("| 0~~50 53", 7) == "0 ~ ~ 50 51 52 53"
+}
+
+test "each type of time has its own labels" {
+  expect columns<Duration>("| 0   1s", 3) == "0s 250ms 500ms"
+  expect columns<TimeOfDay>("| 9:00  10:30", 3) == "09:00 09:15 09:30"
+  expect columns<Date>("1d | 2028-02-28", 3) == "2028-02-28 2028-02-29 2028-03-01"
+  expect columns<Moment>("| 2027-03-01  12:00", 2) == "2027-03-01T00:00 2027-03-01T01:00"
+}
+
+test "columns past the last time of the type have none" {
+  expect columns<TimeOfDay>("1h | 22:00", 3) == "22:00 23:00 ~"
+  expect columns<Int>("1 | 9223372036854775807", 2) == "9223372036854775807 ~"
+}
+
+test "a label that contradicts the scale is refused, with the time that belongs there" {
+  expect refusal<TimeOfDay>("| 09:00   10:00   11:30")
+    == "line 1, column 19: this label contradicts the scale, which puts 11:00 here"
+  expect timeline.parse<Int>("5 | 0   21") fails ParseError {
+    line: 1,
+    column: 9,
+    problem: :off_scale(some("20")),
+  }
+
+  expect timeline.parse<Int>("| 0 2 ~ 10  20") fails ParseError { problem: :off_scale(_), .. }
+  expect timeline.parse<TimeOfDay>("1h | 22:00 04:00") fails ParseError {
+    problem: :off_scale(none),
+    ..,
+  }
+}
+
+test "time can't stand still or go back" {
+  // The last has a column at 3, just before its break.
+  expect timeline.parse<Int>(each("| 5 5", "| 5 3", "| 0 2 ~ 1", "| 0 2 ~ 3")) fails ParseError {
+    problem: :not_later,
+    ..,
+  }
+
+  expect timeline.parse<Int>(each("0 | 5", "-1 | 5", "x | 5")) fails ParseError {
+    problem: :bad_step(_),
+    ..,
+  }
+}
+
+test "a step is never guessed or rounded" {
+  expect timeline.parse<Int>(each("| 0", "| 0 ~ 9")) fails ParseError { problem: :missing_step, .. }
+  expect timeline.parse<Duration>("| 0  1s") fails ParseError { problem: :uneven_step, .. }
+  expect timeline.parse<Int>("| -9223372036854775808 9223372036854775807") fails ParseError {
+    problem: :uneven_step,
+    ..,
+  }
+}
+
+test "a malformed ruler is refused" {
+  expect timeline.parse<Int>(each("", "# nothing", "5 |", "5 = 0")) fails ParseError {
+    problem: :no_ruler,
+    ..,
+  }
+
+  expect timeline.parse<Int>("\n0 5") fails ParseError { line: 2, problem: :no_separator, .. }
+  expect timeline.parse<Int>(each("1 | ~ 5", "1 | 5 ~")) fails ParseError {
+    problem: :stray_break,
+    ..,
+  }
+
+  expect refusal<Int>("| 0 1O") == "line 1, column 5: can't read `1O` as an exact time"
+  expect refusal<Int>("| 0\t5") == "line 1, column 4: U+0009 isn't one column wide"
+  expect refusal<Int>("1\t| 0") == "line 1, column 2: U+0009 isn't one column wide"
+}
