@@ -2,16 +2,40 @@
 
 pub module
 
-part src/times, src/parse_errors, src/lines, src/ruler
+part src/data, src/times, src/legend
+part src/parse_errors, src/lines, src/ruler, src/rows
 
 // A drawing that has been read.
-pub type Diagram<T: Time> { ruler: Ruler<T> }
+pub type Diagram<T: Time, V: Equal + Copy + Owned> {
+  ruler: Ruler<T>,
+  legend: Legend<V>,
+  pub readonly lanes: List<Lane<T, V>>,
+}
 
-// Reads a diagram whose ruler is labeled in T.
-pub fn parse<T: Time>(text: Str) -> Diagram<T> fails ParseError {
+// Reads a diagram whose ruler is labeled in T, and whose letters stand for values of V.
+pub fn parse<T: Time, V: Equal + Copy + Owned>(text: Str, legend: Legend<V>) -> Diagram<T, V>
+    fails ParseError {
   lines = read_lines(text)
   top = lines.first() else fail ParseError { line: 1, column: 1, problem: :no_ruler }
-  Diagram { ruler: read_ruler<T>(top, top.cells.size) }
+  var cell_count = 0
+  for line in lines {
+    if line.separator_column != top.separator_column { fail line.error(-1, :misaligned) }
+    cell_count = max(cell_count, line.cells.size)
+  }
+
+  ruler = read_ruler<T>(top, cell_count)
+  lanes = read_lanes(lines[1..], ruler, legend)
+  Diagram { ruler, legend, lanes }
+}
+
+pub fn Diagram.lane(self, name: Str) -> read Lane<T, V> fails NoSuchLane {
+  @lanes.first_where(lane => lane.name == name) else fail NoSuchLane { name }
+}
+
+pub data NoSuchLane { name: Text }
+
+NoSuchLane is Shown {
+  fn text(self) -> Text { "the diagram has no lane named `{@name}`" }
 }
 
 // Returns the time of a column, counted from 0 at the first label. A column has none if it's in a

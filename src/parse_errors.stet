@@ -15,6 +15,12 @@ pub type ParseProblem =
   | off_scale(Text?)  // The time that the scale gives the label's column, if its type has one.
   | not_later
   | stray_break
+  | misaligned
+  | missing_name
+  | repeated_name(Text)
+  | unknown_letter(Char)
+  | no_time
+  | misplaced(Char)
 
 ParseError is Shown {
   fn text(self) -> Text { "line {@line}, column {@column}: {@problem}" }
@@ -34,6 +40,12 @@ ParseProblem is Shown {
       :off_scale(none) => "this label contradicts the scale, which has run out of times by here"
       :not_later => "this label has to be later than every column to its left"
       :stray_break => "a break has to be between two labels"
+      :misaligned => "this has to be directly below the ruler's `|`"
+      :missing_name => "the first lane needs a name"
+      :repeated_name(name) => "`{name}` is already a lane. To continue a lane, leave its name out"
+      :unknown_letter(letter) => "`{letter}` isn't in the legend"
+      :no_time => "this column has no time, since it's in a break or off the ruler"
+      :misplaced(char) => "`{char}` has no meaning here"
     }
   }
 }

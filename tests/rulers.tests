@@ -1,14 +1,16 @@
 import time { Date, TimeOfDay }
-import timeline { ParseError, Time }
+import timeline { Diagram, Legend, ParseError, Time }
+
+fn parse<T: Time>(ruler: Str) -> Diagram<T, Int> { timeline.parse<T, Int>(ruler, Legend([])) }
 
 // The time of each column, with `~` for one that has none.
 fn columns<T: Time>(ruler: Str, count: Size) -> Text {
-  diagram = timeline.parse<T>(ruler)
+  diagram = parse<T>(ruler)
   List.filled_by(count, column => diagram.time_at(column).map(at => at.label()) else "~").join(" ")
 }
 
 fn refusal<T: Time>(ruler: Str) -> Text {
-  _ = timeline.parse<T>(ruler) catch error { return "{error}" }
+  _ = parse<T>(ruler) catch error { return "{error}" }
   "accepted"
 }
 
@@ -37,52 +39,43 @@ test "columns past the last time of the type have none" {
 test "a label that contradicts the scale is refused, with the time that belongs there" {
   expect refusal<TimeOfDay>("| 09:00   10:00   11:30")
     == "line 1, column 19: this label contradicts the scale, which puts 11:00 here"
-  expect timeline.parse<Int>("5 | 0   21") fails ParseError {
+  expect parse<Int>("5 | 0   21") fails ParseError {
     line: 1,
     column: 9,
     problem: :off_scale(some("20")),
   }
 
-  expect timeline.parse<Int>("| 0 2 ~ 10  20") fails ParseError { problem: :off_scale(_), .. }
-  expect timeline.parse<TimeOfDay>("1h | 22:00 04:00") fails ParseError {
-    problem: :off_scale(none),
-    ..,
-  }
+  expect parse<Int>("| 0 2 ~ 10  20") fails ParseError { problem: :off_scale(_), .. }
+  expect parse<TimeOfDay>("1h | 22:00 04:00") fails ParseError { problem: :off_scale(none), .. }
 }
 
 test "time can't stand still or go back" {
   // The last has a column at 3, just before its break.
-  expect timeline.parse<Int>(each("| 5 5", "| 5 3", "| 0 2 ~ 1", "| 0 2 ~ 3")) fails ParseError {
+  expect parse<Int>(each("| 5 5", "| 5 3", "| 0 2 ~ 1", "| 0 2 ~ 3")) fails ParseError {
     problem: :not_later,
     ..,
   }
 
-  expect timeline.parse<Int>(each("0 | 5", "-1 | 5", "x | 5")) fails ParseError {
-    problem: :bad_step(_),
-    ..,
-  }
+  expect parse<Int>(each("0 | 5", "-1 | 5", "x | 5")) fails ParseError { problem: :bad_step(_), .. }
 }
 
 test "a step is never guessed or rounded" {
-  expect timeline.parse<Int>(each("| 0", "| 0 ~ 9")) fails ParseError { problem: :missing_step, .. }
-  expect timeline.parse<Duration>("| 0  1s") fails ParseError { problem: :uneven_step, .. }
-  expect timeline.parse<Int>("| -9223372036854775808 9223372036854775807") fails ParseError {
+  expect parse<Int>(each("| 0", "| 0 ~ 9")) fails ParseError { problem: :missing_step, .. }
+  expect parse<Duration>("| 0  1s") fails ParseError { problem: :uneven_step, .. }
+  expect parse<Int>("| -9223372036854775808 9223372036854775807") fails ParseError {
     problem: :uneven_step,
     ..,
   }
 }
 
 test "a malformed ruler is refused" {
-  expect timeline.parse<Int>(each("", "# nothing", "5 |", "5 = 0")) fails ParseError {
+  expect parse<Int>(each("", "# nothing", "5 |", "5 = 0")) fails ParseError {
     problem: :no_ruler,
     ..,
   }
 
-  expect timeline.parse<Int>("\n0 5") fails ParseError { line: 2, problem: :no_separator, .. }
-  expect timeline.parse<Int>(each("1 | ~ 5", "1 | 5 ~")) fails ParseError {
-    problem: :stray_break,
-    ..,
-  }
+  expect parse<Int>("\n0 5") fails ParseError { line: 2, problem: :no_separator, .. }
+  expect parse<Int>(each("1 | ~ 5", "1 | 5 ~")) fails ParseError { problem: :stray_break, .. }
 
   expect refusal<Int>("| 0 1O") == "line 1, column 5: can't read `1O` as an exact time"
   expect refusal<Int>("| 0\t5") == "line 1, column 4: U+0009 isn't one column wide"

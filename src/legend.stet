@@ -1,0 +1,34 @@
+// The caller's names for the letters in a diagram.
+part of timeline
+
+// Its values may be the cases of a variant, texts, records or anything else that has `==`.
+pub type Legend<V: Equal + Copy + Owned> { values: Map<Char, V> }
+
+pub type LegendError = not_a_letter(Char) | repeated_letter(Char)
+
+LegendError is Shown {
+  fn text(self) -> Text {
+    match self {
+      :not_a_letter(char) => "`{char}` is part of the notation, or isn't one column wide"
+      :repeated_letter(char) => "`{char}` is in the legend twice"
+    }
+  }
+}
+
+// A letter is any character that's one column wide and has no other meaning, so digits and symbols
+// such as * count too. Two letters may have the same value, and then the first is the one drawn.
+pub fn Legend.new(entries: [(Char, V)]) -> Legend<V> fails LegendError {
+  var values = Map<Char, V>()
+  for (letter, value) in entries {
+    if not is_letter(letter) { fail :not_a_letter(letter) }
+    if values.has(letter) { fail :repeated_letter(letter) }
+    values[letter] = value
+  }
+
+  Legend { values }
+}
+
+fn is_letter(char: Char) -> Bool {
+  is_one_column(char)
+    and char is not ' ' | '-' | '=' | '~' | '[' | ']' | '(' | ')' | '<' | '>' | '|' | '#'
+}

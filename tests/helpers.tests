@@ -1,0 +1,15 @@
+import timeline { Diagram, Event, Legend }
+
+pub type Color = amber | blue | crimson
+
+pub fn colors() -> Legend<Color> { Legend([('a', :amber), ('b', :blue), ('c', :crimson)]) }
+
+pub fn parse(text: Str) -> Diagram<Int, Color> { timeline.parse<Int, Color>(text, colors()) }
+
+// The message that a diagram is refused with.
+pub fn refusal(text: Str) -> Text {
+  _ = parse(text) catch error { return "{error}" }
+  "accepted"
+}
+
+pub fn event(at: Int, value: Color) -> Event<Int, Color> { Event { at, value } }
