@@ -20,7 +20,9 @@ pub fn parse<T: Time, V: Equal + Copy + Owned>(text: Str, legend: Legend<V>) -> 
   var cell_count = 0
   for line in lines {
     if line.separator_column != top.separator_column { fail line.error(-1, :misaligned) }
-    cell_count = max(cell_count, line.cells.size)
+
+    // A `>` points off the ruler, so it doesn't make the ruler longer.
+    cell_count = max(cell_count, line.cells.size - if line.cells.last() == '>' { 1 } else { 0 })
   }
 
   ruler = read_ruler<T>(top, cell_count)

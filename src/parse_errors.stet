@@ -21,6 +21,9 @@ pub type ParseProblem =
   | unknown_letter(Char)
   | no_time
   | misplaced(Char)
+  | missing_letter
+  | second_letter
+  | unfinished_interval
 
 ParseError is Shown {
   fn text(self) -> Text { "line {@line}, column {@column}: {@problem}" }
@@ -46,6 +49,9 @@ ParseProblem is Shown {
       :unknown_letter(letter) => "`{letter}` isn't in the legend"
       :no_time => "this column has no time, since it's in a break or off the ruler"
       :misplaced(char) => "`{char}` has no meaning here"
+      :missing_letter => "this interval needs a letter, inside it or in the margin as in `room [a]`"
+      :second_letter => "an interval has one letter. Put an event that's during it on another row"
+      :unfinished_interval => "this interval has to end with `]` or `)`, or run on with `>`"
     }
   }
 }

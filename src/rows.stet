@@ -6,6 +6,8 @@ type Row<T: Time, V: Equal + Copy + Owned> {
   line: read Line,
   ruler: read Ruler<T>,
   legend: read Legend<V>,
+  // The letter in the margin, which names each interval that has none of its own.
+  letter: Char?,
 }
 
 // A row with no name continues the lane above it.
@@ -16,26 +18,79 @@ fn read_lanes<T: Time, V: Equal + Copy + Owned>(
 ) -> List<Lane<T, V>> fails ParseError {
   var lanes = List<Lane<T, V>>(), names = Set<Text>()
   for line in lines {
-    if not line.margin.is_empty() {
+    (name, letter) = split_margin(line.margin)
+    if not name.is_empty() {
       // If it were allowed, a row that was copied and not renamed would join the wrong lane.
-      if names.has(line.margin) { fail line.margin_error(:repeated_name(line.margin)) }
-      names.add(line.margin)
-      lanes.push(Lane { name: line.margin })
+      if names.has(name) { fail line.margin_error(:repeated_name(name)) }
+      names.add(name)
+      lanes.push(Lane { name })
+    }
+
+    if letter is some(char) and not legend.values.has(char) {
+      fail line.margin_error(:unknown_letter(char))
     }
 
     edit lane = lanes.last() else fail line.margin_error(:missing_name)
-    Row { line, ruler, legend }.read_marks(edit lane)
+    Row { line, ruler, legend, letter }.read_marks(edit lane)
   }
 
   for edit lane in lanes { lane.sort() }
   lanes
 }
 
+// Splits a margin such as `room [a]` into the lane's name and the row's letter.
+fn split_margin(margin: Str) -> (Str, Char?) {
+  (before, after) = margin.cut_last(' ')
+  ['[', letter, ']'] = (after else margin).char_list() else return (margin, none)
+  if not is_letter(letter) { return (margin, none) }
+  (if after is none { "" } else { before.trim_end() }, letter)
+}
+
+// An interval whose end hasn't been reached yet.
+type Begun<T: Time> { cell: Int, start: Bound<T>, letter: Char? = none }
+
 fn Row.read_marks(self, edit lane: Lane<T, V>) fails ParseError {
+  var begun: Begun<T>? = none
   for cell, char in @line.cells {
     if @is_filler(cell) { continue }
-    if not is_letter(char) { fail @misplaced(cell) }
-    lane.events.push(Event { at: @time_at(cell), value: @value_of(char, cell) })
+    if is_letter(char) {
+      value = @value_of(char, cell)
+      if edit begun is some(interval) {
+        if interval.letter is not none { fail @line.error(cell, :second_letter) }
+        interval.letter = char
+      } else {
+        lane.events.push(Event { at: @time_at(cell), value })
+      }
+    } else if begun is some(interval) {
+      end = @read_end(cell)
+      letter = interval.letter else @letter else fail @line.error(interval.cell, :missing_letter)
+      lane.intervals.push(Interval { start: interval.start, end, value: @value_of(letter, cell) })
+
+      // A `|` is a `)` and a `[` in one column.
+      begun = if char == '|' { Begun { cell, start: :closed(@time_at(cell)) } } else { none }
+    } else {
+      begun = Begun { cell, start: @read_start(cell) }
+    }
+  }
+
+  if begun is some(interval) { fail @line.error(interval.cell, :unfinished_interval) }
+}
+
+fn Row.read_start(self, cell: Int) -> Bound<T> fails ParseError {
+  match @line.cells[cell] {
+    '[' => :closed(@time_at(cell))
+    '(' => :open(@time_at(cell))
+    '<' if @line.cells[..cell].all(char => char == ' ') => :unbounded
+    else => fail @misplaced(cell)
+  }
+}
+
+fn Row.read_end(self, cell: Int) -> Bound<T> fails ParseError {
+  match @line.cells[cell] {
+    ']' => :closed(@time_at(cell))
+    ')' | '|' => :open(@time_at(cell))
+    '>' if cell == @line.cells.size - 1 => :unbounded
+    else => fail @misplaced(cell)
   }
 }
 

@@ -1,4 +1,4 @@
-import timeline { Diagram, Event, Legend }
+import timeline { Bound, Diagram, Event, Interval, Legend }
 
 pub type Color = amber | blue | crimson
 
@@ -13,3 +13,7 @@ pub fn refusal(text: Str) -> Text {
 }
 
 pub fn event(at: Int, value: Color) -> Event<Int, Color> { Event { at, value } }
+
+pub fn interval(start: Bound<Int>, end: Bound<Int>, value: Color) -> Interval<Int, Color> {
+  Interval { start, end, value }
+}
