@@ -7,11 +7,16 @@ pub data Lane<T: Time, V: Copy + Owned> {
   name: Text,
   events: List<Event<T, V>> = [],
   intervals: List<Interval<T, V>> = [],
+  holds: List<Hold<T, V>> = [],
 }
 
 pub data Event<T: Time, V: Copy + Owned> { at: T, value: V }
 
 pub data Interval<T: Time, V: Copy + Owned> { start: Bound<T>, end: Bound<T>, value: V }
+
+// A value that's held from one time up to, but not including, another. If `until` is none, it's
+// never let go.
+pub data Hold<T: Time, V: Copy + Owned> { from: T, until: T?, value: V }
 
 // A closed end includes its time, and an open one leaves it out.
 pub type Bound<T: Time> = closed(T) | open(T) | unbounded
@@ -31,4 +36,5 @@ fn Bound.start_key(self) -> (Bool, Int) {
 fn Lane.sort(edit self) {
   @events.sort_by(event => event.at.to_ticks())
   @intervals.sort_by(interval => interval.start.start_key())
+  @holds.sort_by(hold => hold.from.to_ticks())
 }

@@ -24,6 +24,7 @@ pub type ParseProblem =
   | missing_letter
   | second_letter
   | unfinished_interval
+  | unfinished_hold
 
 ParseError is Shown {
   fn text(self) -> Text { "line {@line}, column {@column}: {@problem}" }
@@ -33,7 +34,7 @@ ParseProblem is Shown {
   fn text(self) -> Text {
     match self {
       :no_ruler => "a diagram has to begin with a ruler, such as `5 | 0   20`"
-      :no_separator => "this line needs a `|` after its name"
+      :no_separator => "this line needs a `|` or a `=` after its name"
       :not_one_column(char) => "U+{Int(char).hex(4).upper_ascii()} isn't one column wide"
       :bad_label(label) => "can't read `{label}` as an exact time"
       :bad_step(step) => "can't read `{step}` as an exact step that's more than zero"
@@ -48,10 +49,12 @@ ParseProblem is Shown {
       :repeated_name(name) => "`{name}` is already a lane. To continue a lane, leave its name out"
       :unknown_letter(letter) => "`{letter}` isn't in the legend"
       :no_time => "this column has no time, since it's in a break or off the ruler"
+      :misplaced('=') => "`=` has to follow a letter, in a row that has `=` after its name"
       :misplaced(char) => "`{char}` has no meaning here"
       :missing_letter => "this interval needs a letter, inside it or in the margin as in `room [a]`"
       :second_letter => "an interval has one letter. Put an event that's during it on another row"
       :unfinished_interval => "this interval has to end with `]` or `)`, or run on with `>`"
+      :unfinished_hold => "a held value has to end with `-`, or run on with `>`"
     }
   }
 }

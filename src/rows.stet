@@ -31,7 +31,8 @@ fn read_lanes<T: Time, V: Equal + Copy + Owned>(
     }
 
     edit lane = lanes.last() else fail line.margin_error(:missing_name)
-    Row { line, ruler, legend, letter }.read_marks(edit lane)
+    row = Row { line, ruler, legend, letter }
+    if line.separator == '=' { row.read_holds(edit lane) } else { row.read_marks(edit lane) }
   }
 
   for edit lane in lanes { lane.sort() }
@@ -49,6 +50,7 @@ fn split_margin(margin: Str) -> (Str, Char?) {
 // An interval whose end hasn't been reached yet.
 type Begun<T: Time> { cell: Int, start: Bound<T>, letter: Char? = none }
 
+// Reads a row that begins with `|`, which has events and intervals.
 fn Row.read_marks(self, edit lane: Lane<T, V>) fails ParseError {
   var begun: Begun<T>? = none
   for cell, char in @line.cells {
@@ -92,6 +94,29 @@ fn Row.read_end(self, cell: Int) -> Bound<T> fails ParseError {
     '>' if cell == @line.cells.size - 1 => :unbounded
     else => fail @misplaced(cell)
   }
+}
+
+// Reads a row that begins with `=`, where each letter is held until the next letter or dash.
+fn Row.read_holds(self, edit lane: Lane<T, V>) fails ParseError {
+  if @letter is not none { fail @line.margin_error(:misplaced('[')) }
+  var held: Hold<T, V>? = none
+  for cell, char in @line.cells {
+    match char {
+      '=' if held is not none => {}
+      ' ' | '~' if not @has_time(cell) => {}
+      '>' if cell == @line.cells.size - 1 => lane.holds.push(held.take() else fail @misplaced(cell))
+      else => {
+        if not @is_filler(cell) and not is_letter(char) { fail @misplaced(cell) }
+        if held.take() is some(hold) { lane.holds.push(Hold { ..hold, until: @time_at(cell) }) }
+        if is_letter(char) {
+          held = Hold { from: @time_at(cell), until: none, value: @value_of(char, cell) }
+        }
+      }
+    }
+  }
+
+  // A row that just stops could mean that its value ends there, or that it goes on.
+  if held is not none { fail @line.error(@line.cells.size, :unfinished_hold) }
 }
 
 // A `~` outside a break most likely means that the row has slipped sideways, so it's not filler.

@@ -1,4 +1,4 @@
-import timeline { Bound, Diagram, Event, Interval, Legend }
+import timeline { Bound, Diagram, Event, Hold, Interval, Legend }
 
 pub type Color = amber | blue | crimson
 
@@ -16,4 +16,8 @@ pub fn event(at: Int, value: Color) -> Event<Int, Color> { Event { at, value } }
 
 pub fn interval(start: Bound<Int>, end: Bound<Int>, value: Color) -> Interval<Int, Color> {
   Interval { start, end, value }
+}
+
+pub fn hold(from: Int, until: Int?, value: Color) -> Hold<Int, Color> {
+  Hold { from, until, value }
 }
