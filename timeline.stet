@@ -4,6 +4,7 @@ pub module
 
 part src/data, src/times, src/legend
 part src/parse_errors, src/lines, src/ruler, src/rows
+part src/draw_errors, src/placing
 
 // A drawing that has been read.
 pub type Diagram<T: Time, V: Equal + Copy + Owned> {

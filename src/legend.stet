@@ -32,3 +32,11 @@ fn is_letter(char: Char) -> Bool {
   is_one_column(char)
     and char is not ' ' | '-' | '=' | '~' | '[' | ']' | '(' | ')' | '<' | '>' | '|' | '#'
 }
+
+fn Legend.letter_of(self, value: V) -> Char? {
+  for letter, each in @values {
+    if each == value { return letter }
+  }
+
+  none
+}

@@ -1,0 +1,126 @@
+// Finds the columns and the letter of each item that's to be drawn, or says why it has none.
+part of timeline
+
+type Kind = interval | event | hold
+
+// An event, an interval or a held value, in one form. An event starts and ends at once.
+data Item<T: Time, V: Copy + Owned> { kind: Kind, start: Bound<T>, end: Bound<T>, value: V }
+
+// An item as it's drawn, with columns for times and a letter for its value.
+type Mark = Item<Int, Char>
+
+data PlacedLane { name: Text, marks: List<Mark> }
+
+// Every item that was given is among the marks, or else it or its lane has an obstacle.
+data Placement<T: Time> { lanes: List<PlacedLane> = [], obstacles: List<Obstacle<T>> = [] }
+
+fn Lane.items(self) -> List<Item<T, V>> {
+  var items = List<Item<T, V>>()
+  for Interval { start, end, value } in @intervals {
+    items.push(Item { kind: :interval, start, end, value })
+  }
+
+  for Event { at, value } in @events {
+    items.push(Item { kind: :event, start: :closed(at), end: :closed(at), value })
+  }
+
+  for Hold { from, until, value } in @holds {
+    end: Bound<T> = if until is some(at) { :open(at) } else { :unbounded }
+    items.push(Item { kind: :hold, start: :closed(from), end, value })
+  }
+
+  items
+}
+
+fn Diagram.place<T: Time, V: Equal + Copy + Owned + Shown>(
+  self,
+  lanes: [Lane<T, V>],
+) -> Placement<T> {
+  var placement = Placement<T> {}, names = Set<Text>()
+  for lane in lanes {
+    name = lane.name
+    name_problem = problem_with_name<T>(name, names)
+    if name_problem is some(problem) {
+      placement.obstacles.push(Obstacle { lane: name, item: "the lane", problem })
+    }
+
+    names.add(name)
+    var marks = List<Mark>()
+    for item in lane.items() {
+      var problems = List<DrawProblem<T>>()
+      if @place_item(item, edit problems) is some(mark) { marks.push(mark) }
+      for problem in problems {
+        placement.obstacles.push(Obstacle { lane: name, item: item.describe(), problem })
+      }
+    }
+
+    if name_problem is none { placement.lanes.push(PlacedLane { name, marks }) }
+  }
+
+  placement
+}
+
+// Adds all that's wrong with the item to `problems`, so that both of its ends get named.
+fn Diagram.place_item(self, item: Item<T, V>, edit problems: List<DrawProblem<T>>) -> Mark? {
+  start = @ruler.place_bound(item.start, edit problems)
+  end = if item.kind is :event { start } else { @ruler.place_bound(item.end, edit problems) }
+  letter = @legend.letter_of(item.value)
+  if letter is none { problems.push(:no_letter) }
+  if item.kind is not :event
+      and item.start.time() is some(first)
+      and item.end.time() is some(last)
+      and first.to_ticks() >= last.to_ticks() {
+    problems.push(:no_length)
+    return none
+  }
+
+  Item { kind: item.kind, start: try start, end: try end, value: try letter }
+}
+
+fn Ruler.place_bound(self, bound: Bound<T>, edit problems: List<DrawProblem<T>>) -> Bound<Int>? {
+  at = bound.time() else return :unbounded
+  column = @column_of(at) catch problem {
+    problems.push(problem)
+    return none
+  }
+
+  if bound is :closed(_) { :closed(column) } else { :open(column) }
+}
+
+fn Ruler.column_of(self, at: T) -> Size fails DrawProblem<T> {
+  place = @scale.locate(at.to_ticks())
+  match place {
+    :on(column) => column
+    :before_start | :after_end => fail :off_ruler(at)
+    :between(left, right) | :in_break(left, right) => {
+      // The ruler ends early if it outruns its type, as a TimeOfDay's does at midnight.
+      (some(before), some(after)) = (time_of<T>(left), time_of<T>(right)) else fail :off_ruler(at)
+      if place is :in_break(_, _) { fail :in_break(at, before, after) }
+      fail :between_columns(at, before, after)
+    }
+  }
+}
+
+fn problem_with_name<T: Time>(name: Str, taken: Set<Text>) -> DrawProblem<T>? {
+  if not is_lane_name(name) { :bad_name } else if taken.has(name) { :repeated_name } else { none }
+}
+
+// Whether the name would be read back from a margin as it is.
+fn is_lane_name(name: Str) -> Bool {
+  not name.is_empty()
+    and name == name.trim()
+    and name.chars.all(char => char is not '|' | '=' | '#' and not char.is_unsafe_to_print())
+    and split_margin(name).1 is none
+}
+
+fn Item.describe<T: Time, V: Copy + Owned + Shown>(self) -> Text {
+  start = @start.time().map(at => at.label()) else "..."
+  end = @end.time().map(at => at.label()) else "..."
+  opener = if @start is :closed(_) { '[' } else { '(' }
+  closer = if @end is :closed(_) { ']' } else { ')' }
+  match @kind {
+    :event => "{@value} at {start}"
+    :interval => "{@value} over {opener}{start}, {end}{closer}"
+    :hold => "{@value} held over {opener}{start}, {end}{closer}"
+  }
+}
