@@ -4,7 +4,7 @@ pub module
 
 part src/data, src/times, src/legend
 part src/parse_errors, src/lines, src/ruler, src/rows
-part src/draw_errors, src/placing
+part src/draw_errors, src/placing, src/packing, src/painting
 
 // A drawing that has been read.
 pub type Diagram<T: Time, V: Equal + Copy + Owned> {
@@ -44,3 +44,28 @@ NoSuchLane is Shown {
 // Returns the time of a column, counted from 0 at the first label. A column has none if it's in a
 // break or off the ruler.
 pub fn Diagram.time_at(self, column: Int) -> T? { @ruler.time_at(column) }
+
+// Draws lanes under this diagram's ruler, with its legend. Nothing is rounded or left out: if any
+// item can't be drawn exactly, the failure lists every one.
+pub fn Diagram.draw<T: Time, V: Equal + Copy + Owned + Shown>(self, lanes: [Lane<T, V>]) -> Text
+    fails DrawError<T> {
+  claim if succeeds { @reads_back(result, lanes) }
+
+  placement = @place(lanes)
+  if not placement.obstacles.is_empty() { fail DrawError { obstacles: placement.obstacles } }
+  empty_cells = @ruler.empty_cells()
+  text = line_up([@ruler.paint()] + placement.lanes.flat_map(lane => paint_lane(lane, empty_cells)))
+  if not @reads_back(text, lanes) {
+    panic("a drawing has to read back as the data that it shows")
+  }
+
+  text
+}
+
+// Whether the text reads as these lanes, once their items are in order of time.
+fn Diagram.reads_back(self, text: Str, lanes: [Lane<T, V>]) -> Bool {
+  drawn = parse<T, V>(text, @legend) catch _ { return false }
+  var expected = copy lanes
+  for edit lane in expected { lane.sort() }
+  drawn.lanes == expected
+}
