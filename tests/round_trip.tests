@@ -1,0 +1,140 @@
+// Tries drawing and reading on generated data, against what the ruler plainly says.
+import timeline { Bound, Lane }
+import ./helpers { Color, event, hold, interval, parse }
+
+const ruler = "2 | 0 4 ~ 21 27"
+const column_times = [0, 2, 4, 6, 21, 23, 25, 27, 29]
+
+type Position = Int where 0 <= it < column_times.size
+type Edge = closed | open | unbounded
+type Shape = event | interval(Edge, Edge) | hold(Bool)
+data Sketch { shape: Shape, from: Position, to: Position, color: Color }
+
+fn bound(edge: Edge, at: Int) -> Bound<Int> {
+  match edge {
+    :closed => :closed(at)
+    :open => :open(at)
+    :unbounded => :unbounded
+  }
+}
+
+// Each sketch is an item on the ruler's columns. One that would have no length is an event.
+fn lane_of(name: Str, sketches: [Sketch]) -> Lane<Int, Color> {
+  var lane = Lane<Int, Color> { name }
+  for sketch in sketches {
+    from = column_times[min(sketch.from, sketch.to)]
+    to = column_times[max(sketch.from, sketch.to)]
+    match sketch.shape {
+      :interval(start, end) if from < to or start is :unbounded or end is :unbounded =>
+        lane.intervals.push(interval(bound(start, from), bound(end, to), sketch.color))
+      :hold(true) if from < to => lane.holds.push(hold(from, to, sketch.color))
+      :hold(false) => lane.holds.push(hold(from, none, sketch.color))
+      else => lane.events.push(event(from, sketch.color))
+    }
+  }
+
+  lane
+}
+
+fn in_order(lane: Lane<Int, Color>) -> Lane<Int, Color> {
+  Lane {
+    name: lane.name,
+    events: lane.events.sorted_by(each => each.at),
+    intervals: lane.intervals.sorted_by(each => each.start.time() else -1),
+    holds: lane.holds.sorted_by(each => each.from),
+  }
+}
+
+test "data on the columns is drawn, and reads back exactly" (drawn: List<List<Sketch>>) {
+  lanes = List.filled_by(drawn.size, at => lane_of("lane {at}", drawn[at]))
+  text = parse(ruler).draw(lanes)
+  again = parse(text)
+  expect again.lanes == lanes.map(in_order)
+  expect again.draw(again.lanes) == text
+}
+
+test "any two items share a lane" {
+  shapes: List<Shape> = [:event, :hold(true), :hold(false)]
+    + Edge.all.flat_map(start => Edge.all.map(end => Shape.interval(start, end)))
+  spans: List<(Position, Position)> = [(0, 0), (0, 1), (1, 3), (3, 4), (4, 8), (8, 8)]
+  sketches =
+    shapes.flat_map(shape => spans.map(((from, to)) => Sketch { shape, from, to, color: :amber }))
+  diagram = parse(ruler)
+  for first in sketches {
+    for second in sketches {
+      lane = lane_of("x", [first, Sketch { ..second, color: :blue }])
+      expect parse(diagram.draw([lane])).lanes == [in_order(lane)]
+    }
+  }
+}
+
+type Near = Int where -2 <= it <= 32
+
+test "just the times that have no column are named" (
+  events: List<Near>,
+  spans: List<(Near, Near)>,
+) {
+  lane = Lane {
+    name: "x",
+    events: events.map(at => event(at, :amber)),
+    intervals: spans.map(((a, b)) => interval(:open(min(a, b)), :closed(max(a, b) + 1), :blue)),
+    holds: spans.map(((a, b)) => hold(min(a, b) - 1, max(a, b), :blue)),
+  }
+
+  used = events.map(at => Int(at))
+    + spans.flat_map(((a, b)) => [min(a, b) - 1, min(a, b), max(a, b), max(a, b) + 1].list())
+  diagram = parse(ruler)
+  var named = List<Int>()
+  _ = diagram.draw([lane]) catch error { named = error.times() }
+  expect named == Set.of(used.filter(at => not column_times.has(at))).keys().sorted()
+}
+
+test "any name is drawn so that it reads back, or is refused" (name: Text) {
+  lanes = [
+    lane_of(name, [Sketch { shape: :interval(:closed, :open), from: 0, to: 1, color: :blue }]),
+  ]
+  diagram = parse(ruler)
+  text = diagram.draw(lanes) catch error {
+    expect error.obstacles.map(obstacle => obstacle.problem) == [:bad_name]
+    return
+  }
+
+  expect parse(text).lanes == lanes
+}
+
+test "names whose width is hard to tell are lined up" {
+  name = each(
+    "e\u{301}",
+    "\u{301}",
+    "❤\u{fe0f}",
+    "👩\u{200d}",
+    "👩\u{200d}💻",
+    "\u{fe0f}",
+    "🇫",
+    "\u{a0}",
+  )
+  lanes = [
+    lane_of(name, [Sketch { shape: :interval(:closed, :open), from: 0, to: 1, color: :blue }]),
+    lane_of("long name", []),
+  ]
+  expect parse(parse(ruler).draw(lanes)).lanes == lanes
+}
+
+// This tries all rows of up to five cells. Column 2 is the break.
+test "a row is refused, or each of its letters is in the data" {
+  separator = each("|", "=")
+  alphabet = "a-~[]()|<>=".char_list()
+  for size in 0..=5 {
+    for code in 0..alphabet.size.pow(size) {
+      var cells = ""
+      for place in 0..size {
+        cells.push_char(alphabet[code / alphabet.size.pow(place) % alphabet.size])
+      }
+
+      diagram = parse("1 |0 ~5\nx {separator}{cells}") catch _ { continue }
+      lane = diagram.lanes[0]
+      expect lane.events.size + lane.intervals.size + lane.holds.size == cells.count("a")
+      expect parse(diagram.draw([lane])).lanes == [lane]
+    }
+  }
+}
