@@ -4,7 +4,7 @@ pub module
 
 part src/data, src/times, src/legend
 part src/parse_errors, src/lines, src/ruler, src/rows
-part src/draw_errors, src/placing, src/packing, src/painting
+part src/draw_errors, src/placing, src/packing, src/painting, src/comparing
 
 // A drawing that has been read.
 pub type Diagram<T: Time, V: Equal + Copy + Owned> {
@@ -54,7 +54,9 @@ pub fn Diagram.draw<T: Time, V: Equal + Copy + Owned + Shown>(self, lanes: [Lane
   placement = @place(lanes)
   if not placement.obstacles.is_empty() { fail DrawError { obstacles: placement.obstacles } }
   empty_cells = @ruler.empty_cells()
-  text = line_up([@ruler.paint()] + placement.lanes.flat_map(lane => paint_lane(lane, empty_cells)))
+  text = @ruler.line_up(
+    [@ruler.paint()] + placement.lanes.flat_map(lane => paint_lane(lane, empty_cells))
+  )
   if not @reads_back(text, lanes) {
     panic("a drawing has to read back as the data that it shows")
   }
@@ -68,4 +70,33 @@ fn Diagram.reads_back(self, text: Str, lanes: [Lane<T, V>]) -> Bool {
   var expected = copy lanes
   for edit lane in expected { lane.sort() }
   drawn.lanes == expected
+}
+
+// Draws `actual` beneath this diagram's lanes, points at the columns where they differ, and lists
+// each item that's missing, unexpected or can't be drawn.
+//
+// The order of lanes and of items doesn't matter, and a lane that only one side has counts as empty
+// on the other. `inputs` names the diagram's lanes that `actual` may leave out.
+pub fn Diagram.compare<T: Time, V: Equal + Copy + Owned + Shown>(
+  self,
+  actual: [Lane<T, V>],
+  inputs: [Str] = [],
+) -> Text {
+  @comparison(actual, inputs).picture
+}
+
+// Fails with the picture from `compare` unless `actual` is just what the diagram shows.
+pub fn Diagram.check<T: Time, V: Equal + Copy + Owned + Shown>(
+  self,
+  actual: [Lane<T, V>],
+  inputs: [Str] = [],
+) fails Mismatch {
+  comparison = @comparison(actual, inputs)
+  if not comparison.notes.is_empty() { fail Mismatch { picture: comparison.picture } }
+}
+
+pub data Mismatch { picture: Text }
+
+Mismatch is Shown {
+  fn text(self) -> Text { "the results differ from the diagram\n{@picture}" }
 }

@@ -1,9 +1,9 @@
 // Writes rows of marks as text.
 part of timeline
 
-// One line of a picture, before its margin is lined up with the others. The first of its cells is
-// the one left of the ruler's first label.
-data PaintedRow { margin: Text, separator: Char, cells: Text }
+// One line of a picture, before it's lined up with the others. A row has a margin, a separator and
+// cells, of which the first is the one left of the ruler's first label.
+type PaintedRow = row(Text, Char, Text) | comment(Text)
 
 // An empty row, with a cell at each end for an arrow. So column 0 is at index 1.
 fn Ruler.empty_cells(self) -> List<Char> {
@@ -31,7 +31,7 @@ fn paint_lane(lane: PlacedLane, empty_cells: [Char]) -> List<PaintedRow> {
       paint_mark(edit cells[first_column(mark) + 1..last_column(mark, width) + 2], mark)
     }
 
-    painted.push(PaintedRow { margin, separator: row.separator, cells: text_of(cells).trim_end() })
+    painted.push(:row(margin, row.separator, text_of(cells).trim_end()))
   }
 
   painted
@@ -72,16 +72,22 @@ table closer(end: Bound<Int>) -> Char {
   :unbounded => '>'
 }
 
-fn Ruler.paint(self) -> PaintedRow {
-  PaintedRow { margin: @step_text, separator: '|', cells: " {@labels_text}" }
-}
+fn Ruler.paint(self) -> PaintedRow { :row(@step_text, '|', " {@labels_text}") }
 
 // Pads the margins so that the separators are in one column, and ends each line with a newline.
-fn line_up(rows: [PaintedRow]) -> Text {
-  margin_width = rows.map(row => unicode.display_width(row.margin)).max() else 0
-  var text = ""
+// That's the ruler's own column if there's room, so that a row can be pasted into the diagram.
+fn Ruler.line_up(self, rows: [PaintedRow]) -> Text {
+  var width = @margin_width, text = ""
   for row in rows {
-    text.add("{unicode.pad_end(row.margin, margin_width)} {row.separator}{row.cells}\n")
+    if row is :row(margin, _, _) { width = max(width, unicode.display_width(margin)) }
+  }
+
+  for row in rows {
+    match row {
+      :row(margin, separator, cells) =>
+        text.add("{unicode.pad_end(margin, width)} {separator}{cells}\n")
+      :comment(comment) => for line in comment.lines() { text.add("# {line}\n") }
+    }
   }
 
   text

@@ -20,6 +20,9 @@ fn read_lanes<T: Time, V: Equal + Copy + Owned>(
   for line in lines {
     (name, letter) = split_margin(line.margin)
     if not name.is_empty() {
+      // The margin has two letters, and the name couldn't be drawn again with just the first.
+      if not is_lane_name(name) { fail line.margin_error(:misplaced('[')) }
+
       // If it were allowed, a row that was copied and not renamed would join the wrong lane.
       if names.has(name) { fail line.margin_error(:repeated_name(name)) }
       names.add(name)

@@ -3,9 +3,15 @@ part of timeline
 
 import ./scale { Scale, Sign, Step }
 
-// Column 0 is the first label's, and `origin` is the number of cells before it. The texts are
-// kept as they were written, to go above a drawing.
-type Ruler<T: Time> { origin: Size, scale: Scale, step_text: Text, labels_text: Text }
+// Column 0 is the first label's, and `origin` is the number of cells before it. The rest is
+// kept as it was written, to go above a drawing.
+type Ruler<T: Time> {
+  origin: Size,
+  scale: Scale,
+  margin_width: Int,
+  step_text: Text,
+  labels_text: Text,
+}
 
 // The ruler covers `cell_count` cells, since the lanes may run on past its last label.
 fn read_ruler<T: Time>(line: Line, cell_count: Int) -> Ruler<T> fails ParseError {
@@ -21,7 +27,13 @@ fn read_ruler<T: Time>(line: Line, cell_count: Int) -> Ruler<T> fails ParseError
     })
   }
 
-  Ruler { origin, scale: ruled, step_text: line.margin, labels_text: text_of(line.cells[origin..]) }
+  Ruler {
+    origin,
+    scale: ruled,
+    margin_width: line.separator_column - 2,
+    step_text: line.margin,
+    labels_text: text_of(line.cells[origin..]),
+  }
 }
 
 // Returns a sign for each cell. A label belongs to the column of its first character.

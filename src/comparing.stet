@@ -1,0 +1,100 @@
+// Draws actual results beneath a diagram, and says how they differ from it.
+part of timeline
+
+import ./matching { surplus }
+
+// How one lane's actual marks differ from those that were expected.
+data Difference { missing: List<Mark>, unexpected: List<Mark> }
+
+// `notes` has a line for each item that differs or couldn't be drawn.
+data Comparison { picture: Text, notes: List<Text> }
+
+fn difference(expected: [Mark], actual: [Mark]) -> Difference {
+  // Nothing is reported just when each mark is there as many times as it was expected.
+  claim (result.missing.is_empty() and result.unexpected.is_empty())
+    == is_permutation(expected, actual)
+
+  Difference { missing: surplus(expected, actual), unexpected: surplus(actual, expected) }
+}
+
+fn Diagram.comparison<T: Time, V: Equal + Copy + Owned + Shown>(
+  self,
+  lanes: [Lane<T, V>],
+  inputs: [Str],
+) -> Comparison {
+  expected = @place(@lanes)
+  actual = @place(lanes)
+  empty_cells = @ruler.empty_cells()
+  var rows: List<PaintedRow> = [@ruler.paint(), :comment("expected")], notes = List<Text>()
+  for lane in expected.lanes { rows.append(paint_lane(lane, empty_cells)) }
+  rows.push(:comment("actual"))
+  for (wanted, lane) in pair_up(expected.lanes, actual.lanes, inputs) {
+    found = difference(wanted, lane.marks)
+    rows.append(paint_lane(lane, empty_cells))
+    if paint_pointers(found, @ruler.scale.width()) is some(row) { rows.push(row) }
+    for mark in found.missing { notes.push("{lane.name}: missing {@describe(mark)}") }
+    for mark in found.unexpected { notes.push("{lane.name}: unexpected {@describe(mark)}") }
+  }
+
+  // The diagram's own lanes only have obstacles if a value isn't equal to itself, as with a NaN.
+  for obstacle in expected.obstacles + actual.obstacles { notes.push("{obstacle}") }
+  for note in notes { rows.push(:comment(note)) }
+  Comparison { picture: @ruler.line_up(rows), notes }
+}
+
+// Gives each actual lane the marks that were expected of it, in the diagram's order. A lane that
+// only one side has is empty on the other, except that an input may be left out of `actual`.
+fn pair_up(
+  expected: [PlacedLane],
+  actual: [PlacedLane],
+  inputs: [Str],
+) -> List<(List<Mark>, PlacedLane)> {
+  var pairs = Map<Text, (List<Mark>, PlacedLane)>()
+  given = Set.of(actual.map(lane => lane.name))
+  for PlacedLane { name, marks } in expected {
+    if given.has(name) or not inputs.has(name) {
+      pairs[name] = (marks, PlacedLane { name, marks: [] })
+    }
+  }
+
+  for lane in actual { pairs.get_or_insert(lane.name, ([], lane)).1 = lane }
+  pairs.values()
+}
+
+// Puts a ^ below each start or end that's on one side only. So an interval that ran late has them
+// at its two endings, and none at its start.
+fn paint_pointers(found: Difference, width: Size) -> PaintedRow? {
+  missing = found.missing.flat_map(mark => ends_of(mark, width))
+  unexpected = found.unexpected.flat_map(mark => ends_of(mark, width))
+  ends = surplus(missing, unexpected) + surplus(unexpected, missing)
+  if ends.is_empty() { return none }
+  var cells = List.filled(width + 2, ' ')
+  for end in ends { cells[end.column + 1] = '^' }
+  some(:row("#", ' ', text_of(cells).trim_end()))
+}
+
+data End { column: Int, symbol: Char, kind: Kind, letter: Char }
+
+fn ends_of(mark: Mark, width: Size) -> List<End> {
+  start = End {
+    column: first_column(mark),
+    symbol: opener(mark.start),
+    kind: mark.kind,
+    letter: mark.value,
+  }
+
+  [start, End { ..start, column: last_column(mark, width), symbol: closer(mark.end) }]
+}
+
+// Describes a mark by its times and its value.
+fn Diagram.describe<T: Time, V: Equal + Copy + Owned + Shown>(self, mark: Mark) -> Text {
+  value = @legend.values.get(mark.value) else panic("a mark's letter is from the legend")
+  start = @ruler.bound_at(mark.start)
+  Item { kind: mark.kind, start, end: @ruler.bound_at(mark.end), value }.describe()
+}
+
+fn Ruler.bound_at(self, bound: Bound<Int>) -> Bound<T> {
+  column = bound.time() else return :unbounded
+  at = @time_at(column) else panic("a mark's column has a time")
+  if bound is :closed(_) { :closed(at) } else { :open(at) }
+}

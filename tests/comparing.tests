@@ -1,0 +1,108 @@
+import timeline { Lane, Legend, Mismatch, ParseError }
+import ./helpers { Color, event, hold, interval, parse }
+
+const drawing = """
+  5     | 0   20 ~ 100
+  bell  | a-b----~~---
+  room  | -[b)---~~---
+  light = a==c===~~===>
+  """
+
+test "results that match pass, in any order" {
+  diagram = parse(drawing)
+  var actual = diagram.lanes.reversed()
+  for edit lane in actual { lane.events.reverse() }
+  expect diagram.check(actual + [Lane<Int, Color> { name: "idle" }]) succeeds
+}
+
+test "results are drawn beneath, with what differs and what has no column" {
+  diagram = parse(drawing)
+  actual: List<Lane<Int, Color>> = [
+    Lane { name: "door", events: [event(100, :crimson)] },
+    Lane { name: "bell", events: [event(0, :amber), event(12, :blue)] },
+    Lane { name: "room", intervals: [interval(:closed(5), :open(25), :blue)] },
+    Lane { name: "light", holds: [hold(0, 15, :amber), hold(15, none, :crimson)] },
+  ]
+
+  picture = """
+    5     | 0   20 ~ 100
+    # expected
+    bell  | a-b----~~---
+    room  | -[b)---~~---
+    light = a==c===~~===>
+    # actual
+    bell  | a------~~---
+    #         ^
+    room  | -[b--)-~~---
+    #          ^ ^
+    light = a==c===~~===>
+    door  | -------~~c--
+    #                ^
+    # bell: missing blue at 10
+    # room: missing blue over [5, 15)
+    # room: unexpected blue over [5, 25)
+    # door: unexpected crimson at 100
+    # bell: can't draw blue at 12: 12 falls between the columns at 10 and 15
+
+    """
+  expect diagram.compare(actual) == picture
+  expect ({
+    diagram.check(actual)
+    ""
+  } catch mismatch {
+    mismatch.picture
+  }) == picture
+}
+
+test "a lane that's left out is missing, unless it's an input" {
+  diagram = parse("1   | 0\nin  | a-\nout | -b")
+  expect diagram.check([diagram.lane("out")]) fails Mismatch { .. }
+  expect diagram.check([diagram.lane("out")], inputs: ["in"]) succeeds
+  expect diagram.check([], inputs: ["in"]) fails Mismatch { .. }
+  expect diagram.check([Lane { name: "in" }, diagram.lane("out")], inputs: ["in"]) fails Mismatch {
+    ..,
+  }
+}
+
+test "a result that can't be drawn fails, though the rest match" {
+  diagram = parse("2 | 0\nx | a-")
+  expect diagram.check([
+    Lane { name: "x", events: [event(0, :amber), event(each(1, 4), :amber)] },
+  ]) fails Mismatch { .. }
+  expect diagram.check(diagram.lanes + diagram.lanes) fails Mismatch { .. }
+}
+
+test "two letters with one value are the same, and a value that equals nothing never passes" {
+  diagram = timeline.parse<Int, F64>("1 | 0\nx | B", Legend([('b', 1.0), ('B', 1.0)]))
+  expect diagram.check(diagram.lanes) succeeds
+  expect timeline.parse<Int, F64>("1 | 0\nx | n", Legend([('n', 0.0 / 0.0)]))
+    .check([]) fails Mismatch { .. }
+}
+
+test "a name that couldn't be drawn again is refused when it's read" {
+  expect parse("1         | 0\nx [a] [b] | a") fails ParseError { problem: :misplaced('['), .. }
+}
+
+const rows = [
+  "| ----", "| a---", "| b---", "| -a--", "| aa--", "| a\n  | a", "| [a)-", "| [a]-", "| (a)-",
+  "| [b)-", "| [a-)", "| [a->", "|<a-)-", "= a=--", "= a==-", "= aa--", "= a===>", "| [a|a)",
+  "| [a--)",
+]
+
+test "a check passes only for the same picture, and points at any other" {
+  for left in rows {
+    diagram = parse("  | 0   4\nx {left}")
+    for right in rows {
+      actual = parse("1 | 0\nx {right}").lanes
+      passes = {
+        diagram.check(actual)
+        true
+      } catch _ {
+        false
+      }
+
+      expect passes == (left == right)
+      expect diagram.compare(actual).contains("^") == (left != right)
+    }
+  }
+}
