@@ -88,6 +88,13 @@ fn Ruler.place_bound(self, bound: Bound<T>, edit problems: List<DrawProblem<T>>)
 }
 
 fn Ruler.column_of(self, at: T) -> Size fails DrawProblem<T> {
+  // A time is never moved to a column that's only near it, or refused when it has a column.
+  claim if succeeds {
+    @scale.tick_at(result) == at.to_ticks()
+  } else {
+    every column in 0..@scale.width() { @scale.tick_at(column) != at.to_ticks() }
+  }
+
   place = @scale.locate(at.to_ticks())
   match place {
     :on(column) => column

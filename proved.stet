@@ -1,0 +1,34 @@
+// This file is only here for its proofs. A generic function is proved for the types that it's
+// called with, so this calls the package with each type of time.
+import time { Date, TimeOfDay }
+import ./timeline { Diagram, Time }
+
+pub data Sample<T: Time> { diagram: Diagram<T, Text>, left: Int, right: Int, at: T, ticks: Int }
+
+pub fn with_ints(sample: Sample<Int>) -> Bool { keeps_laws(sample) }
+pub fn with_durations(sample: Sample<Duration>) -> Bool { keeps_laws(sample) }
+pub fn with_moments(sample: Sample<Moment>) -> Bool { keeps_laws(sample) }
+pub fn with_dates(sample: Sample<Date>) -> Bool { keeps_laws(sample) }
+pub fn with_clock_times(sample: Sample<TimeOfDay>) -> Bool { keeps_laws(sample) }
+
+fn keeps_laws<T: Time + Ordered>(sample: Sample<T>) -> Bool {
+  goes_forward(sample.diagram, sample.left, sample.right)
+    and ticks_are_exact(sample.at, sample.ticks)
+}
+
+// Time increases to the right, by the type's own `<`.
+fn goes_forward<T: Time + Ordered>(diagram: Diagram<T, Text>, left: Int, right: Int) -> Bool {
+  claim result
+
+  earlier = diagram.time_at(left) else return true
+  later = diagram.time_at(right) else return true
+  (left < right) == (earlier < later)
+}
+
+// Nothing is lost between a time and its ticks, in either direction.
+fn ticks_are_exact<T: Time>(at: T, ticks: Int) -> Bool {
+  claim result
+
+  if T.from_ticks(ticks) is some(found) and found.to_ticks() != ticks { return false }
+  T.from_ticks(at.to_ticks()) == at
+}
