@@ -95,6 +95,17 @@ pub fn Diagram.check<T: Time, V: Equal + Copy + Owned + Shown>(
   if not comparison.notes.is_empty() { fail Mismatch { picture: comparison.picture } }
 }
 
+// Panics with the picture from `compare` unless `actual` is just what the diagram shows. Use this
+// in a test, since the test runner prints a panic line by line, and a failure as one escaped
+// string.
+pub fn Diagram.assert_matches<T: Time, V: Equal + Copy + Owned + Shown>(
+  self,
+  actual: [Lane<T, V>],
+  inputs: [Str] = [],
+) {
+  @check(actual, inputs) catch mismatch { panic("{mismatch}") }
+}
+
 pub data Mismatch { picture: Text }
 
 Mismatch is Shown {

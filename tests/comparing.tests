@@ -1,3 +1,5 @@
+import sim
+import tasks
 import timeline { Lane, Legend, Mismatch, ParseError }
 import ./helpers { Color, event, hold, interval, parse }
 
@@ -105,4 +107,11 @@ test "a check passes only for the same picture, and points at any other" {
       expect diagram.compare(actual).contains("^") == (left != right)
     }
   }
+}
+
+test "an assertion panics just when the results differ" {
+  diagram = parse("1   | 0\nin  | a-\nout | -b")
+  diagram.assert_matches([diagram.lane("out")], inputs: ["in"])
+  sim.allow_panics(1)
+  expect tasks.isolated(() => diagram.assert_matches([])) fails tasks.StopReport { .. }
 }
