@@ -81,3 +81,14 @@ test "a malformed ruler is refused" {
   expect refusal<Int>("| 0\t5") == "line 1, column 4: U+0009 isn't one column wide"
   expect refusal<Int>("1\t| 0") == "line 1, column 2: U+0009 isn't one column wide"
 }
+
+test "a ruler of durations or moments can have a step and a break" {
+  expect columns<Duration>("1.5s | 0 ~1h", 5) == "0s 1.5s ~ 1h0m0s 1h0m1.5s"
+  expect columns<Moment>("30m | 2027-03-01 ~21:00", 14)
+    .ends_with("2027-03-01T05:00 ~ 2027-03-01T21:00 2027-03-01T21:30")
+}
+
+test "a moment's short label doesn't move on to the next day by itself" {
+  expect refusal<Moment>("1h | 2027-03-01T09:00 02:00")
+    == "line 1, column 23: this label contradicts the scale, which puts 2027-03-02T02:00 here"
+}

@@ -1,0 +1,32 @@
+// Reads, draws and compares diagrams that are far larger than anyone would write, to show that the
+// work doesn't grow much faster than the text.
+import timeline { Event, Lane, Legend }
+
+fn try_out(title: Str, text: Str) {
+  start = Clock.monotonic()
+  diagram = timeline.parse<Int, Int>(text, Legend([('a', 1), ('b', 2)]))
+  _ = diagram.draw(diagram.lanes)
+  diagram.assert_matches(diagram.lanes)
+
+  // Every event is moved off its column.
+  moved = diagram.lanes.map(lane => Lane {
+    ..lane,
+    events: lane.events.map(event => Event { ..event, at: event.at + 1 }),
+  })
+
+  if not diagram.compare(moved).contains("falls between") {
+    panic("the moved events weren't named")
+  }
+
+  Console.print("{title}: {text.size} bytes in {Clock.monotonic() - start}")
+}
+
+fn main() {
+  try_out("wide", "2 | 0\nx | {"a-[a|b)-".repeat(50_000)}\n  = {"a=b-".repeat(100_000)}")
+  try_out(
+    "many lanes",
+    "2      | 0\n" + List.filled_by(50_000, at => "{at.zero_pad(6)} | a[b)\n").join(""),
+  )
+  try_out("many at once", "2 | 0\nx | a-\n" + "  | b\n".repeat(100_000))
+  try_out("wide and deep", "2 | 0\nx | a\n" + "  | {"a-[b)".repeat(200)}\n".repeat(1000))
+}
