@@ -13,3 +13,15 @@ SPEC.md is a brief, so these were decided here. The owner may want them otherwis
 4. What I draw reads back exactly, or I'm told every time that has no column. Nothing is rounded.
 5. No mark that I drew is ignored or guessed at. It's in the data, or the diagram is refused.
 6. A comparison passes only if my results are just what the diagram shows.
+
+## Other rules
+- Items that start together are read in the order of their rows, and drawn so as to keep that order.
+- Each letter in a `=` row is a held value of its own, so `aa-` is two of them and doesn't match `a=-`. They're never merged, since they wouldn't read back exactly.
+- Held values may overlap within a lane, on different rows, so that a faulty result can still be drawn.
+- A row of held values that stops without `-` or `>` is refused, since it could mean either.
+- A name can be used for only one lane. It can't be empty, have `|`, `=`, `#` or a control character, begin or end with a space, or end with a word such as `[a]`.
+- A space in a row is the same as a dash, except that a held value carries on through spaces in a break. A `~` is only allowed in a column that has no time.
+- The columns under a label's own characters count as usual, so a break can't begin until after them.
+- A label or a step that's finer than its type is refused, and never rounded.
+- A `TimeOfDay` ruler has no times from midnight on, so there's no 24:00. A `Moment` label can't have an offset from UTC.
+- If two letters have the same value, they match each other, and the first in the legend is drawn.

@@ -1,4 +1,11 @@
 // Reads timelines that are drawn as lanes of text under a ruler, and draws results the same way.
+//
+//     5     | 0   20 ~ 100
+//     bell  | a-b----~~--c-
+//     room  | -[a-|b-~~-]--
+//     light = -a=b--c~~====>
+//
+// README.md has the whole notation.
 
 pub module
 
