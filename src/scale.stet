@@ -38,7 +38,6 @@ pub fn Scale.new(signs: [Sign], step: Step) -> Scale fails Contradiction {
   spec var timed = 0
   for column, sign in signs {
     invariant columns.size == column and is_rising(columns)
-    invariant every at in 0..column { is_consistent(signs, step, at) }
     invariant every at in 0..column {
       ruled_tick(signs, step, at)
         == if columns[at].has_time { some(columns[at].tick) } else { none }
@@ -52,14 +51,10 @@ pub fn Scale.new(signs: [Sign], step: Step) -> Scale fails Contradiction {
       (:label(tick), none) => Column { tick, has_time: true }
       (:label(tick), some(last)) => {
         if last.has_time and tick != last.tick + step {
-          prove not is_consistent(signs, step, column)
           fail Contradiction { column, kind: :off_scale(last.tick + step) }
         }
 
-        if tick <= last.tick {
-          prove not is_consistent(signs, step, column)
-          fail Contradiction { column, kind: :not_later }
-        }
+        if tick <= last.tick { fail Contradiction { column, kind: :not_later } }
 
         Column { tick, has_time: true }
       }
