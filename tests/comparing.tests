@@ -74,6 +74,29 @@ test "a result that can't be drawn fails, though the rest match" {
   expect diagram.check(diagram.lanes + diagram.lanes) fails Mismatch { .. }
 }
 
+test "an extra result fails and is listed, whatever keeps it from being drawn" {
+  diagram = timeline.parse<Int, Color>("2 | 0 4 ~ 20\nx | a", Legend([('a', :amber)]))
+  x = diagram.lane("x")
+  with_event = [(1, Color.amber), (10, :amber), (-2, :amber), (2, :blue)].map(
+    ((at, color)) => Lane { ..x, events: x.events + [event(at, color)] }
+  )
+
+  (actual, reason): (List<Lane<Int, Color>>, Text) = each(
+    ([with_event[0]], "1 falls between the columns at 0 and 2"),
+    ([with_event[1]], "10 falls in the break between 6 and 20"),
+    ([with_event[2]], "-2 is off the ruler"),
+    ([with_event[3]], "its value has no letter in the legend"),
+    ([Lane { ..x, holds: [hold(2, 2, :amber)] }], "it doesn't end after it starts"),
+    ([Lane { ..x, intervals: [interval(:closed(4), :open(2), :amber)] }], "after it starts"),
+    ([x, Lane { ..x, name: "a|b" }], "its name wouldn't read back from a margin"),
+    ([x, x], "an earlier lane has the same name"),
+  )
+
+  expect diagram.check([x]) succeeds
+  expect diagram.check(actual) fails Mismatch { .. }
+  expect diagram.compare(actual).ends_with("{reason}\n")
+}
+
 test "two letters with one value are the same, and a value that equals nothing never passes" {
   diagram = timeline.parse<Int, F64>("1 | 0\nx | B", Legend([('b', 1.0), ('B', 1.0)]))
   expect diagram.check(diagram.lanes) succeeds

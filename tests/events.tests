@@ -49,6 +49,12 @@ test "a mark that has no time or no value is refused" {
 test "a row that has slipped sideways is refused" {
   expect refusal("1 | 0\nx  | a")
     == "line 2, column 4: this has to be directly below the ruler's `|`"
+  expect refusal("1  | 0\nx | -a")
+    == "line 2, column 3: this has to be directly below the ruler's `|`"
+  expect parse(
+    "1  | 0\nx  | a\n{each("  | -a", "    | a", "y = -a-", "y   = a-")}"
+  ) fails ParseError { line: 3, problem: :misaligned, .. }
+
   expect refusal("1 | 0 ~ 9\nx | -~~a") == "line 2, column 6: `~` has no meaning here"
 }
 

@@ -24,6 +24,16 @@ test "a break skips to the next label, and the step stays the same" {
   expect columns<Int>("| 0~~50 53", 7) == "0 ~ ~ 50 51 52 53"
 }
 
+test "the step is never worked out across a break, wherever that is" {
+  gap = each(1..12)
+  ruler = "| 0{" ".repeat(gap)}~ 900 908"
+  expect columns<Int>(ruler, gap + 9).ends_with(" {gap * 2} ~ ~ 900 902 904 906 908 910")
+  expect parse<Int>("| 0{" ".repeat(gap)}~ {gap + 3}") fails ParseError {
+    problem: :missing_step,
+    ..,
+  }
+}
+
 test "each type of time has its own labels" {
   expect columns<Duration>("| 0   1s", 3) == "0s 250ms 500ms"
   expect columns<TimeOfDay>("| 9:00  10:30", 3) == "09:00 09:15 09:30"
@@ -91,4 +101,10 @@ test "a ruler of durations or moments can have a step and a break" {
 test "a moment's short label doesn't move on to the next day by itself" {
   expect refusal<Moment>("1h | 2027-03-01T09:00 02:00")
     == "line 1, column 23: this label contradicts the scale, which puts 2027-03-02T02:00 here"
+}
+
+test "a moment's short label has the date of the label just before it" {
+  diagram = parse<Moment>("1m | 2027-03-01T09:00 ~ 2027-03-05T09:00 ~ 14:00 ~ 15:00")
+  expect diagram.time_at(38) == time.parse("2027-03-05T14:00:00Z")
+  expect diagram.time_at(46) == time.parse("2027-03-05T15:00:00Z")
 }
