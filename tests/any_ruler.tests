@@ -1,8 +1,9 @@
-// Reads generated rulers in each type of time, and rows that are written beneath them.
+// Reads generated rulers in each type of time, and reads and draws rows beneath them.
 import time { Date, TimeOfDay }
-import timeline { Diagram, Event, Hold, Interval, Lane, ParseError }
+import timeline { Diagram, DrawError, DrawProblem, Event, Hold, Interval, Lane, ParseError }
 import ./helpers { Color, colors }
 import ./plans { Counted, Plan, label, write_ruler }
+import ./sketches { Sketch, in_order, lane_at }
 
 fn parse<T: Counted>(text: Str) -> Diagram<T, Color> { timeline.parse<T, Color>(text, colors()) }
 
@@ -96,4 +97,73 @@ test "marks in one column have its time in every lane, unless a row has slipped"
   check_rows<TimeOfDay>(plan, one, other)
   check_rows<Date>(plan, one, other)
   check_rows<Moment>(plan, one, other)
+}
+
+fn check_round_trip<T: Counted>(plan: Plan, drawn: [List<Sketch>]) {
+  ruler = write_ruler<T>(plan)
+  times = ruler.timed<T>().map(((_, at)) => at)
+  lanes = List.filled_by(drawn.size, at => lane_at(times, "lane {at}", drawn[at]))
+  text = parse<T>(ruler.text()).draw(lanes)
+  again = parse<T>(text)
+  expect again.lanes == lanes.map(lane => in_order(lane))
+  expect again.draw(again.lanes) == text
+
+  // The times could read back from the wrong columns, if the ruler had been drawn wrongly too.
+  for column in 0..=ruler.counts.size { expect again.time_at(column) == ruler.time_at<T>(column) }
+}
+
+test "data on any ruler's columns reads back exactly" (plan: Plan, drawn: List<List<Sketch>>) {
+  check_round_trip<Int>(plan, drawn)
+  check_round_trip<Duration>(plan, drawn)
+  check_round_trip<TimeOfDay>(plan, drawn)
+  check_round_trip<Date>(plan, drawn)
+  check_round_trip<Moment>(plan, drawn)
+}
+
+// Says why a time has no column, by looking at all of those that have times.
+fn problem_at<T: Counted>(timed: [(Int, T)], at: T) -> DrawProblem<T>? {
+  if timed.any(((_, each)) => each == at) { return none }
+  (left, before) = timed.last_where(((_, each)) => each < at) else return :off_ruler(at)
+  (right, after) = timed.first_where(((_, each)) => each > at) else return :off_ruler(at)
+  if right == left + 1 { :between_columns(at, before, after) } else { :in_break(at, before, after) }
+}
+
+fn times_in<T: Counted>(lane: Lane<T, Color>) -> List<T> {
+  lane.events.map(event => event.at)
+    + lane.intervals.filter_map(interval => interval.start.time())
+    + lane.intervals.filter_map(interval => interval.end.time())
+    + lane.holds.map(hold => hold.from)
+    + lane.holds.filter_map(hold => hold.until)
+}
+
+// The data's times are those of the columns, and those that are one unit either side of them.
+fn check_named_times<T: Counted>(plan: Plan, drawn: [List<Sketch>]) {
+  ruler = write_ruler<T>(plan)
+  var near = ruler.counts.filter_map(count => count).flat_map(n => [n - 1, n, n + 1]).sorted()
+  near.dedup()
+  times = near.filter_map(count => T.at(count))
+  lanes = List.filled_by(drawn.size, at => lane_at(times, "lane {at}", drawn[at]))
+  timed = ruler.timed<T>()
+  diagram = parse<T>(ruler.text())
+  var error = DrawError<T> { obstacles: [] }
+  _ = diagram.draw(lanes) catch failure { error = failure }
+
+  used = lanes.flat_map(lane => times_in(lane))
+  expect error.times() == times.filter(at => used.has(at) and problem_at(timed, at) is not none)
+  for lane in lanes {
+    expected = times_in(lane).filter_map(at => problem_at(timed, at))
+    found = error.obstacles.filter(each => each.lane == lane.name).map(each => each.problem)
+    expect found.size == expected.size and expected.all(problem => found.has(problem))
+  }
+}
+
+test "each time that has no column is named, with its lane and where it falls" (
+  plan: Plan,
+  drawn: List<List<Sketch>>,
+) {
+  check_named_times<Int>(plan, drawn)
+  check_named_times<Duration>(plan, drawn)
+  check_named_times<TimeOfDay>(plan, drawn)
+  check_named_times<Date>(plan, drawn)
+  check_named_times<Moment>(plan, drawn)
 }

@@ -1,49 +1,12 @@
 // Tries drawing and reading on generated data, against what the ruler plainly says.
-import timeline { Bound, Lane }
+import timeline { Lane }
 import ./helpers { Color, event, hold, interval, parse }
+import ./sketches { Edge, Shape, Sketch, in_order, lane_at }
 
 const ruler = "2 | 0 4 ~ 21 27"
 const column_times = [0, 2, 4, 6, 21, 23, 25, 27, 29]
 
-type Position = Int where 0 <= it < column_times.size
-type Edge = closed | open | unbounded
-type Shape = event | interval(Edge, Edge) | hold(Bool)
-data Sketch { shape: Shape, from: Position, to: Position, color: Color }
-
-fn bound(edge: Edge, at: Int) -> Bound<Int> {
-  match edge {
-    :closed => :closed(at)
-    :open => :open(at)
-    :unbounded => :unbounded
-  }
-}
-
-// Each sketch is an item on the ruler's columns. One that would have no length is an event.
-fn lane_of(name: Str, sketches: [Sketch]) -> Lane<Int, Color> {
-  var lane = Lane<Int, Color> { name }
-  for sketch in sketches {
-    from = column_times[min(sketch.from, sketch.to)]
-    to = column_times[max(sketch.from, sketch.to)]
-    match sketch.shape {
-      :interval(start, end) if from < to or start is :unbounded or end is :unbounded =>
-        lane.intervals.push(interval(bound(start, from), bound(end, to), sketch.color))
-      :hold(true) if from < to => lane.holds.push(hold(from, to, sketch.color))
-      :hold(false) => lane.holds.push(hold(from, none, sketch.color))
-      else => lane.events.push(event(from, sketch.color))
-    }
-  }
-
-  lane
-}
-
-fn in_order(lane: Lane<Int, Color>) -> Lane<Int, Color> {
-  Lane {
-    name: lane.name,
-    events: lane.events.sorted_by(each => each.at),
-    intervals: lane.intervals.sorted_by(each => each.start.time() else -1),
-    holds: lane.holds.sorted_by(each => each.from),
-  }
-}
+fn lane_of(name: Str, items: [Sketch]) -> Lane<Int, Color> { lane_at(column_times, name, items) }
 
 test "data on the columns is drawn, and reads back exactly" (drawn: List<List<Sketch>>) {
   lanes = List.filled_by(drawn.size, at => lane_of("lane {at}", drawn[at]))
@@ -56,12 +19,12 @@ test "data on the columns is drawn, and reads back exactly" (drawn: List<List<Sk
 test "any two items share a lane" {
   shapes: List<Shape> = [:event, :hold(true), :hold(false)]
     + Edge.all.flat_map(start => Edge.all.map(end => Shape.interval(start, end)))
-  spans: List<(Position, Position)> = [(0, 0), (0, 1), (1, 3), (3, 4), (4, 8), (8, 8)]
-  sketches =
+  spans: List<(u8, u8)> = [(0, 0), (0, 1), (1, 3), (3, 4), (4, 8), (8, 8)]
+  items =
     shapes.flat_map(shape => spans.map(((from, to)) => Sketch { shape, from, to, color: :amber }))
   diagram = parse(ruler)
-  for first in sketches {
-    for second in sketches {
+  for first in items {
+    for second in items {
       lane = lane_of("x", [first, Sketch { ..second, color: :blue }])
       expect parse(diagram.draw([lane])).lanes == [in_order(lane)]
     }
