@@ -1,9 +1,16 @@
 // This file is only here for its proofs. A generic function is proved for the types that it's
 // called with, so this calls the package with each type of time.
 import time { Date, TimeOfDay }
-import ./timeline { Diagram, Time }
+import ./timeline { Diagram, Lane, Time }
 
-pub data Sample<T: Time> { diagram: Diagram<T, Text>, left: Int, right: Int, at: T, ticks: Int }
+pub data Sample<T: Time> {
+  diagram: Diagram<T, Text>,
+  lanes: List<Lane<T, Text>>,
+  left: Int,
+  right: Int,
+  at: T,
+  ticks: Int,
+}
 
 pub fn with_ints(sample: Sample<Int>) -> Bool { keeps_laws(sample) }
 pub fn with_durations(sample: Sample<Duration>) -> Bool { keeps_laws(sample) }
@@ -14,6 +21,7 @@ pub fn with_clock_times(sample: Sample<TimeOfDay>) -> Bool { keeps_laws(sample) 
 fn keeps_laws<T: Time + Ordered>(sample: Sample<T>) -> Bool {
   goes_forward(sample.diagram, sample.left, sample.right)
     and ticks_are_exact(sample.at, sample.ticks)
+    and is_named(sample.diagram, sample.lanes, sample.at)
 }
 
 // Time increases to the right, by the type's own `<`.
@@ -31,4 +39,17 @@ fn ticks_are_exact<T: Time>(at: T, ticks: Int) -> Bool {
 
   if T.from_ticks(ticks) is some(found) and found.to_ticks() != ticks { return false }
   T.from_ticks(at.to_ticks()) == at
+}
+
+// An event's time is named just when `time_at` gives it to no column. The claims on `draw` say this
+// of every kind of item, but in ticks.
+fn is_named<T: Time>(diagram: Diagram<T, Text>, lanes: [Lane<T, Text>], at: T) -> Bool {
+  claim if any lane in lanes {
+    any event in lane.events { event.at == at }
+  } {
+    result == every column: Int { diagram.time_at(column) != at }
+  }
+
+  _ = diagram.draw(lanes) catch error { return error.times().has(at) }
+  false
 }

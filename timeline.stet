@@ -12,6 +12,7 @@ pub module
 part src/data, src/times, src/legend
 part src/parse_errors, src/lines, src/ruler, src/rows
 part src/draw_errors, src/placing, src/packing, src/painting, src/comparing
+part src/drawable
 
 // A drawing that has been read.
 pub type Diagram<T: Time, V: Equal + Copy + Owned> {
@@ -56,7 +57,16 @@ pub fn Diagram.time_at(self, column: Int) -> T? { @ruler.time_at(column) }
 // item can't be drawn exactly, the failure lists every one.
 pub fn Diagram.draw<T: Time, V: Equal + Copy + Owned + Shown>(self, lanes: [Lane<T, V>]) -> Text
     fails DrawError<T> {
+  claim succeeds == @can_draw(lanes)
   claim if succeeds { @reads_back(result, lanes) }
+
+  // The failure names every time in the data that has no column, and no other.
+  claim if fails error {
+    every at: T {
+      error.times().has(at)
+        == (not @ruler.has_column(at) and any lane in lanes { lane.has_time(at) })
+    }
+  }
 
   placement = @place(lanes)
   if not placement.obstacles.is_empty() { fail DrawError { obstacles: placement.obstacles } }

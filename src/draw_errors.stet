@@ -19,14 +19,19 @@ pub type DrawProblem<T: Time> =
 
 // Lists the times that have no column, in order and once each.
 pub fn DrawError.times(self) -> List<T> {
-  var times = @obstacles.filter_map(obstacle => match obstacle.problem {
-    :between_columns(at, _, _) | :in_break(at, _, _) | :off_ruler(at) => some(at)
-    :no_letter | :no_length | :bad_name | :repeated_name => none
-  })
+  claim every at: T { result.has(at) == names_time(@obstacles, at) }
 
+  var times = @obstacles.filter_map(obstacle => obstacle.problem.time())
   times.sort_by(at => at.to_ticks())
   times.dedup()
   times
+}
+
+fn DrawProblem.time(self) -> T? {
+  match self {
+    :between_columns(at, _, _) | :in_break(at, _, _) | :off_ruler(at) => at
+    :no_letter | :no_length | :bad_name | :repeated_name => none
+  }
 }
 
 DrawError<T: Time> is Shown {

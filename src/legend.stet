@@ -34,6 +34,8 @@ fn is_letter(char: Char) -> Bool {
 }
 
 fn Legend.letter_of(self, value: V) -> Char? {
+  claim (result is not none) == any _, each in @values { each == value }
+
   for letter, each in @values {
     if each == value { return letter }
   }

@@ -15,6 +15,11 @@ data PlacedLane { name: Text, marks: List<Mark> }
 data Placement<T: Time> { lanes: List<PlacedLane> = [], obstacles: List<Obstacle<T>> = [] }
 
 fn Lane.items(self) -> List<Item<T, V>> {
+  claim identical(result, items_of(self))
+  claim every at: T {
+    @has_time(at) == any item in result { item.has_time(at) }
+  }
+
   var items = List<Item<T, V>>()
   for Interval { start, end, value } in @intervals {
     items.push(Item { kind: :interval, start, end, value })
@@ -36,8 +41,24 @@ fn Diagram.place<T: Time, V: Equal + Copy + Owned + Shown>(
   self,
   lanes: [Lane<T, V>],
 ) -> Placement<T> {
+  claim result.obstacles.is_empty() == @can_draw(lanes)
+  claim every at: T {
+    names_time(result.obstacles, at)
+      == (not @ruler.has_column(at) and any lane in lanes { lane.has_time(at) })
+  }
+
   var placement = Placement<T> {}, names = Set<Text>()
-  for lane in lanes {
+  for done, lane in lanes {
+    invariant placement.obstacles.is_empty() == @can_draw(lanes[..done])
+    invariant every name: Text {
+      names.has(name) == any each in lanes[..done] { each.name == name }
+    }
+
+    invariant every at: T {
+      names_time(placement.obstacles, at)
+        == (not @ruler.has_column(at) and any each in lanes[..done] { each.has_time(at) })
+    }
+
     name = lane.name
     name_problem = problem_with_name<T>(name, names)
     if name_problem is some(problem) {
@@ -45,23 +66,64 @@ fn Diagram.place<T: Time, V: Equal + Copy + Owned + Shown>(
     }
 
     names.add(name)
-    var marks = List<Mark>()
-    for item in lane.items() {
-      var problems = List<DrawProblem<T>>()
-      if @place_item(item, edit problems) is some(mark) { marks.push(mark) }
-      for problem in problems {
-        placement.obstacles.push(Obstacle { lane: name, item: item.describe(), problem })
-      }
-    }
-
+    marks = @place_items(name, lane.items(), edit placement.obstacles)
     if name_problem is none { placement.lanes.push(PlacedLane { name, marks }) }
   }
 
   placement
 }
 
+fn Diagram.place_items<T: Time, V: Equal + Copy + Owned + Shown>(
+  self,
+  lane: Str,
+  items: [Item<T, V>],
+  edit obstacles: List<Obstacle<T>>,
+) -> List<Mark> {
+  proved require every item in items { item.kind is not :event or identical(item.start, item.end) }
+  claim obstacles.is_empty() == ((old obstacles).is_empty() and every item in items { @fits(item) })
+  claim every at: T {
+    names_time(obstacles, at)
+      == (names_time(old obstacles, at)
+        or (not @ruler.has_column(at) and any item in items { item.has_time(at) }))
+  }
+
+  var marks = List<Mark>()
+  for done, item in items {
+    invariant obstacles.is_empty()
+      == ((old obstacles).is_empty() and every each in items[..done] { @fits(each) })
+    invariant every at: T {
+      names_time(obstacles, at)
+        == (names_time(old obstacles, at)
+          or (not @ruler.has_column(at) and any each in items[..done] { each.has_time(at) }))
+    }
+
+    var problems = List<DrawProblem<T>>()
+    if @place_item(item, edit problems) is some(mark) { marks.push(mark) }
+    spec before = obstacles
+    for count, problem in problems {
+      invariant obstacles.size == before.size + count
+      invariant every at: T {
+        names_time(obstacles, at)
+          == (names_time(before, at) or any each in problems[..count] { each.time() == at })
+      }
+
+      obstacles.push(Obstacle { lane, item: item.describe(), problem })
+    }
+  }
+
+  marks
+}
+
 // Adds all that's wrong with the item to `problems`, so that both of its ends get named.
 fn Diagram.place_item(self, item: Item<T, V>, edit problems: List<DrawProblem<T>>) -> Mark? {
+  proved require problems.is_empty()
+  proved require item.kind is not :event or identical(item.start, item.end)
+  claim problems.is_empty() == @fits(item)
+  claim every at: T {
+    (any problem in problems { problem.time() == at })
+      == (item.has_time(at) and not @ruler.has_column(at))
+  }
+
   start = @ruler.place_bound(item.start, edit problems)
   end = if item.kind is :event { start } else { @ruler.place_bound(item.end, edit problems) }
   letter = @legend.letter_of(item.value)
@@ -94,6 +156,8 @@ fn Ruler.column_of(self, at: T) -> Size fails DrawProblem<T> {
   } else {
     every column in 0..@scale.width() { @scale.tick_at(column) != at.to_ticks() }
   }
+
+  claim if fails problem { identical(problem.time(), some(at)) }
 
   place = @scale.locate(at.to_ticks())
   match place {
