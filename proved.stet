@@ -22,6 +22,7 @@ fn keeps_laws<T: Time + Ordered>(sample: Sample<T>) -> Bool {
   goes_forward(sample.diagram, sample.left, sample.right)
     and ticks_are_exact(sample.at, sample.ticks)
     and is_named(sample.diagram, sample.lanes, sample.at)
+    and passes(sample.diagram, sample.lanes)
 }
 
 // Time increases to the right, by the type's own `<`.
@@ -52,4 +53,10 @@ fn is_named<T: Time>(diagram: Diagram<T, Text>, lanes: [Lane<T, Text>], at: T) -
 
   _ = diagram.draw(lanes) catch error { return error.times().has(at) }
   false
+}
+
+// The claims are on `assert_matches`, and on `check`, which it calls.
+fn passes<T: Time>(diagram: Diagram<T, Text>, actual: [Lane<T, Text>]) -> Bool {
+  diagram.assert_matches(actual)
+  true
 }

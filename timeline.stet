@@ -12,7 +12,7 @@ pub module
 part src/data, src/times, src/legend
 part src/parse_errors, src/lines, src/ruler, src/rows
 part src/draw_errors, src/placing, src/packing, src/painting, src/comparing
-part src/drawable
+part src/drawable, src/sameness, proofs/marks
 
 // A drawing that has been read.
 pub type Diagram<T: Time, V: Equal + Copy + Owned> {
@@ -108,8 +108,27 @@ pub fn Diagram.check<T: Time, V: Equal + Copy + Owned + Shown>(
   actual: [Lane<T, V>],
   inputs: [Str] = [],
 ) fails Mismatch {
+  // A result that can't be drawn can't be what the diagram shows.
+  claim succeeds == (@can_draw(@lanes) and @can_draw(actual) and @shows(actual, inputs))
+
+  // It never passes with a result that wasn't drawn, or without one that was.
+  claim if succeeds {
+    (every lane in actual { lane.is_among(@lanes) })
+      and every lane in @lanes { inputs.has(lane.name) or lane.is_among(actual) }
+  }
+
   comparison = @comparison(actual, inputs)
   if not comparison.notes.is_empty() { fail Mismatch { picture: comparison.picture } }
+
+  prove every at in 0..actual.size { actual[at].is_among(@lanes) } by {
+    none_is_lost(self, actual, at, @lanes)
+  }
+
+  prove every at in 0..@lanes.size {
+    inputs.has(@lanes[at].name) or @lanes[at].is_among(actual)
+  } by {
+    none_is_lost(self, @lanes, at, actual)
+  }
 }
 
 // Panics with the picture from `compare` unless `actual` is just what the diagram shows. Use this
@@ -120,6 +139,8 @@ pub fn Diagram.assert_matches<T: Time, V: Equal + Copy + Owned + Shown>(
   actual: [Lane<T, V>],
   inputs: [Str] = [],
 ) {
+  claim @can_draw(actual) and @shows(actual, inputs)
+
   @check(actual, inputs) catch mismatch { panic("{mismatch}") }
 }
 

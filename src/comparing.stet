@@ -22,18 +22,29 @@ fn Diagram.comparison<T: Time, V: Equal + Copy + Owned + Shown>(
   lanes: [Lane<T, V>],
   inputs: [Str],
 ) -> Comparison {
+  claim result.notes.is_empty()
+    == (@can_draw(@lanes) and @can_draw(lanes) and @shows(lanes, inputs))
+
   expected = @place(@lanes)
   actual = @place(lanes)
   empty_cells = @ruler.empty_cells()
   var rows: List<PaintedRow> = [@ruler.paint(), :comment("expected")], notes = List<Text>()
   for lane in expected.lanes { rows.append(paint_lane(lane, empty_cells)) }
   rows.push(:comment("actual"))
-  for (wanted, lane) in pair_up(expected.lanes, actual.lanes, inputs) {
+  pairs = pair_up(expected.lanes, actual.lanes, inputs)
+  for done, (wanted, lane) in pairs {
+    invariant notes.is_empty()
+      == every pair in pairs[..done] { is_permutation(pair.0, pair.1.marks) }
+
     found = difference(wanted, lane.marks)
     rows.append(paint_lane(lane, empty_cells))
     if paint_pointers(found, @ruler.scale.width()) is some(row) { rows.push(row) }
     for mark in found.missing { notes.push("{lane.name}: missing {@describe(mark)}") }
     for mark in found.unexpected { notes.push("{lane.name}: unexpected {@describe(mark)}") }
+  }
+
+  proof if expected.obstacles.is_empty() and actual.obstacles.is_empty() {
+    marks_decide(self, expected.lanes, actual.lanes, lanes, inputs)
   }
 
   // The diagram's own lanes only have obstacles if a value isn't equal to itself, as with a NaN.
@@ -49,15 +60,56 @@ fn pair_up(
   actual: [PlacedLane],
   inputs: [Str],
 ) -> List<(List<Mark>, PlacedLane)> {
+  proved require has_distinct_names(expected) and has_distinct_names(actual)
+  claim marks_agree(expected, actual, inputs)
+    == every pair in result { is_permutation(pair.0, pair.1.marks) }
+
   var pairs = Map<Text, (List<Mark>, PlacedLane)>()
   given = Set.of(actual.map(lane => lane.name))
-  for PlacedLane { name, marks } in expected {
+  prove every key: Text { given.has(key) == has_lane(actual, key) }
+  for done, PlacedLane { name, marks } in expected {
+    invariant every key: Text {
+      pairs.has(key)
+        == (has_lane(expected[..done], key) and (has_lane(actual, key) or not inputs.has(key)))
+    }
+
+    invariant every key: Text {
+      if pairs.get(key) is some(pair) {
+        pair.0 == marks_named(expected, key) and pair.1.marks.is_empty()
+      }
+    }
+
+    prove marks_named(expected, name) == marks
     if given.has(name) or not inputs.has(name) {
       pairs[name] = (marks, PlacedLane { name, marks: [] })
     }
   }
 
-  for lane in actual { pairs.get_or_insert(lane.name, ([], lane)).1 = lane }
+  for done, lane in actual {
+    invariant every key: Text {
+      pairs.has(key)
+        == (has_lane(actual[..done], key)
+          or (has_lane(expected, key) and (has_lane(actual, key) or not inputs.has(key))))
+    }
+
+    invariant every key: Text {
+      if pairs.get(key) is some(pair) {
+        pair.0 == marks_named(expected, key)
+          and pair.1.marks
+            == if has_lane(actual[..done], key) { marks_named(actual, key) } else { [] }
+      }
+    }
+
+    prove marks_named(actual, lane.name) == lane.marks
+    pairs.get_or_insert(lane.name, ([], lane)).1 = lane
+  }
+
+  prove every key: Text {
+    if pairs.get(key) is some(pair) {
+      pair.0 == marks_named(expected, key) and pair.1.marks == marks_named(actual, key)
+    }
+  }
+
   pairs.values()
 }
 

@@ -34,7 +34,7 @@ fn is_letter(char: Char) -> Bool {
 }
 
 fn Legend.letter_of(self, value: V) -> Char? {
-  claim (result is not none) == any _, each in @values { each == value }
+  claim result == @values.entry_list().first_where(entry => entry.value == value)?.key
 
   for letter, each in @values {
     if each == value { return letter }

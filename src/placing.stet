@@ -42,6 +42,8 @@ fn Diagram.place<T: Time, V: Equal + Copy + Owned + Shown>(
   lanes: [Lane<T, V>],
 ) -> Placement<T> {
   claim result.obstacles.is_empty() == @can_draw(lanes)
+  claim if result.obstacles.is_empty() { @are_placed(result.lanes, lanes) }
+  claim has_distinct_names(result.lanes)
   claim every at: T {
     names_time(result.obstacles, at)
       == (not @ruler.has_column(at) and any lane in lanes { lane.has_time(at) })
@@ -50,6 +52,9 @@ fn Diagram.place<T: Time, V: Equal + Copy + Owned + Shown>(
   var placement = Placement<T> {}, names = Set<Text>()
   for done, lane in lanes {
     invariant placement.obstacles.is_empty() == @can_draw(lanes[..done])
+    invariant if placement.obstacles.is_empty() { @are_placed(placement.lanes, lanes[..done]) }
+    invariant has_distinct_names(placement.lanes)
+      and every each in placement.lanes { names.has(each.name) }
     invariant every name: Text {
       names.has(name) == any each in lanes[..done] { each.name == name }
     }
@@ -81,6 +86,7 @@ fn Diagram.place_items<T: Time, V: Equal + Copy + Owned + Shown>(
 ) -> List<Mark> {
   proved require every item in items { item.kind is not :event or identical(item.start, item.end) }
   claim obstacles.is_empty() == ((old obstacles).is_empty() and every item in items { @fits(item) })
+  claim if obstacles.is_empty() { @are_marks(result, items) }
   claim every at: T {
     names_time(obstacles, at)
       == (names_time(old obstacles, at)
@@ -89,6 +95,7 @@ fn Diagram.place_items<T: Time, V: Equal + Copy + Owned + Shown>(
 
   var marks = List<Mark>()
   for done, item in items {
+    invariant if obstacles.is_empty() { @are_marks(marks, items[..done]) }
     invariant obstacles.is_empty()
       == ((old obstacles).is_empty() and every each in items[..done] { @fits(each) })
     invariant every at: T {
@@ -119,6 +126,7 @@ fn Diagram.place_item(self, item: Item<T, V>, edit problems: List<DrawProblem<T>
   proved require problems.is_empty()
   proved require item.kind is not :event or identical(item.start, item.end)
   claim problems.is_empty() == @fits(item)
+  claim if problems.is_empty() { result is some(mark) and @is_mark(mark, item) }
   claim every at: T {
     (any problem in problems { problem.time() == at })
       == (item.has_time(at) and not @ruler.has_column(at))
