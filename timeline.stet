@@ -12,7 +12,7 @@ pub module
 part src/data, src/times, src/legend
 part src/parse_errors, src/lines, src/ruler, src/rows
 part src/draw_errors, src/placing, src/packing, src/painting, src/comparing
-part src/drawable, src/sameness, proofs/marks
+part src/ruler_meaning, src/drawable, src/sameness, proofs/marks
 
 // A drawing that has been read.
 pub type Diagram<T: Time, V: Equal + Copy + Owned> {
@@ -24,14 +24,32 @@ pub type Diagram<T: Time, V: Equal + Copy + Owned> {
 // Reads a diagram whose ruler is labeled in T, and whose letters stand for values of V.
 pub fn parse<T: Time, V: Equal + Copy + Owned>(text: Str, legend: Legend<V>) -> Diagram<T, V>
     fails ParseError {
+  // Each column has the time that the first line gives it, and no label contradicts that.
+  claim if succeeds {
+    read_lines(text).first() is some(top)
+      and result.ruler.is_read_from(top)
+      and result.ruler.keeps_labels(top)
+  }
+
+  // A ruler by itself is accepted just when its labels can be read, and agree with one step.
+  claim if read_lines(text) returns found and found is [top] { succeeds == is_ruler<T>(top, 0) }
+
   lines = read_lines(text)
   top = lines.first() else fail ParseError { line: 1, column: 1, problem: :no_ruler }
   var cell_count = 0
   for line in lines {
+    invariant lines.size > 1 or cell_count <= top.cells.size
+
     if line.separator_column != top.separator_column { fail line.error(-1, :misaligned) }
 
     // A `>` points off the ruler, so it doesn't make the ruler longer.
     cell_count = max(cell_count, line.cells.size - if line.cells.last() == '>' { 1 } else { 0 })
+  }
+
+  prove lines.size > 1 or is_ruler<T>(top, cell_count) == is_ruler<T>(top, 0) by {
+    prove lines.size > 1 or signs_of<T>(top.cells, cell_count) == signs_of<T>(top.cells, 0)
+    unfold is_ruler<T>(top, cell_count)
+    unfold is_ruler<T>(top, 0)
   }
 
   ruler = read_ruler<T>(top, cell_count)

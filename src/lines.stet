@@ -68,7 +68,13 @@ fn Line.margin_error(self, take problem: ParseProblem) -> ParseError {
 }
 
 fn text_of(cells: [Char]) -> Text {
+  claim spells(result, cells)
+
   var text = ""
   for char in cells { text.push_char(char) }
   text
+}
+
+spec fn spells(text: Str, cells: [Char]) -> Bool {
+  text.bytes == cells.flat_map(char => "{char}".bytes)
 }

@@ -15,17 +15,31 @@ type Ruler<T: Time> {
 
 // The ruler covers `cell_count` cells, since the lanes may run on past its last label.
 fn read_ruler<T: Time>(line: Line, cell_count: Int) -> Ruler<T> fails ParseError {
+  claim succeeds == is_ruler<T>(line, cell_count)
+  claim if succeeds { result.is_read_from(line) and result.keeps_labels(line) }
+
   origin = line.cells.find_where(char => char != ' ') else fail line.error(0, :no_ruler)
   if line.separator != '|' { fail line.error(-1, :no_ruler) }
   var signs = read_signs<T>(line)
-  step = if line.margin.is_empty() { infer_step(line, signs) } else { read_step<T>(line) }
   signs.grow_to(cell_count, :blank)
+  prove signs == signs_of<T>(line.cells, cell_count)
+  prove every at in 0..origin { signs[at] is :blank }
+  prove every step: Step {
+    if scale.agrees(signs[origin..], step) { scale.spans_have_step(signs, step) }
+  } by {
+    scale.spans_agree(signs, origin, step)
+  }
+
+  step = if line.margin.is_empty() { infer_step(line, signs) } else { read_step<T>(line) }
   ruled = Scale.new(signs[origin..], step) catch contradiction {
     fail line.error(origin + contradiction.column, match contradiction.kind {
       :off_scale(tick) => :off_scale(time_of<T>(tick).map(at => at.label()))
       :not_later => :not_later
     })
   }
+
+  prove signs == signs_of<T>(line.cells, origin + ruled.width())
+  prove shows_step<T>(line, signs, step)
 
   Ruler {
     origin,
@@ -38,15 +52,26 @@ fn read_ruler<T: Time>(line: Line, cell_count: Int) -> Ruler<T> fails ParseError
 
 // Returns a sign for each cell. A label belongs to the column of its first character.
 fn read_signs<T: Time>(line: Line) -> List<Sign> fails ParseError {
+  claim succeeds == has_readable_labels<T>(line.cells)
+  claim if succeeds { result == signs_of<T>(line.cells, 0) }
+
   var signs = List.filled(line.cells.size, Sign.blank), previous: T? = none
   for cell, char in line.cells {
+    invariant identical(previous, latest_label<T>(line.cells, cell - 1))
+    invariant every at in 0..cell {
+      line.cells[at] == ' ' or latest_label<T>(line.cells, at) is not none
+    }
+
+    invariant signs.size == line.cells.size and every at, sign in signs {
+      sign == if at < cell { sign_at<T>(line.cells, at) } else { :blank }
+    }
+
     if char == '~' {
       if previous is none { fail line.error(cell, :stray_break) }
       signs[cell] = :skip
     } else if char != ' ' and (cell == 0 or ends_label(line.cells[cell - 1])) {
-      rest = line.cells[cell..]
-      label = text_of(rest[..rest.find_where(ends_label) else rest.size])
-      at = T.read_label(label, previous) else fail line.error(cell, :bad_label(label))
+      at = read_label_at<T>(line.cells, cell, previous)
+        else fail line.error(cell, :bad_label(label_text(line.cells[cell..])))
       signs[cell] = :label(at.to_ticks())
       previous = at
     }
@@ -54,6 +79,19 @@ fn read_signs<T: Time>(line: Line) -> List<Sign> fails ParseError {
 
   if line.cells.last() == '~' { fail line.error(line.cells.size - 1, :stray_break) }
   signs
+}
+
+fn read_label_at<T: Time>(cells: [Char], cell: Int, previous: T?) -> T? {
+  require 0 <= cell < cells.size
+  claim identical(result, T.read_label(label_text(cells[cell..]), previous))
+
+  T.read_label(label_text(cells[cell..]), previous)
+}
+
+fn label_text(rest: [Char]) -> Text {
+  claim spells(result, rest[..rest.find_where(char => char is ' ' | '~') else rest.size])
+
+  text_of(rest[..rest.find_where(ends_label) else rest.size])
 }
 
 fn ends_label(char: Char) -> Bool { char is ' ' | '~' }
@@ -65,12 +103,32 @@ fn read_step<T: Time>(line: Line) -> Step fails ParseError {
 
 // Takes the step from the first two labels that have no break between them.
 fn infer_step(line: Line, signs: [Sign]) -> Step fails ParseError {
+  claim if succeeds { scale.has_span(signs) }
+  claim every step: Step {
+    if scale.has_span(signs) and scale.spans_have_step(signs, step) { succeeds and result == step }
+  }
+
   var previous: (Int, Int)? = none
   for cell, sign in signs {
+    invariant every right in 0..cell {
+      every left in 0..right { scale.span(signs, left, right) is none }
+    }
+
+    invariant if previous is some((left, earlier)) {
+      0 <= left < cell
+        and signs[left] == :label(earlier)
+        and every at in left + 1..cell { signs[at] is :blank }
+    } else {
+      every left in 0..cell {
+        signs[left] is not :label(_) or any at in left..cell { signs[at] is :skip }
+      }
+    }
+
     if sign is :skip { previous = none }
     :label(tick) = sign else continue
     if previous is some((left, earlier)) {
       elapsed = i128(tick) - earlier
+      prove scale.span(signs, left, cell) == elapsed
       if elapsed <= 0 { fail line.error(cell, :not_later) }
       if elapsed % (cell - left) != 0 { fail line.error(cell, :uneven_step) }
       return Step.of(elapsed / (cell - left)) else fail line.error(cell, :off_scale(none))

@@ -28,10 +28,12 @@ pub type ContradictionKind = off_scale(i128) | not_later
 pub fn Scale.new(signs: [Sign], step: Step) -> Scale fails Contradiction {
   require signs.size > 0 and signs[0] is :label(_)
 
-  claim succeeds == every column in 0..signs.size { is_consistent(signs, step, column) }
-  claim if succeeds { result.width() == signs.size }
+  claim succeeds == agrees(signs, step)
+  claim if succeeds { result.is_ruled(signs, step) }
   claim if succeeds {
-    every column in 0..signs.size { result.tick_at(column) == ruled_tick(signs, step, column) }
+    every column, sign in signs {
+      if sign is :label(tick) { result.tick_at(column) == tick }
+    }
   }
 
   var columns = List<Column>()
@@ -133,4 +135,63 @@ spec fn is_consistent(signs: [Sign], step: Int, column: Int) -> Bool {
   every left in 0..column {
     if ruled_tick(signs, step, left) is some(earlier) { earlier < tick }
   }
+}
+
+pub spec fn agrees(signs: [Sign], step: Int) -> Bool {
+  every column in 0..signs.size { is_consistent(signs, step, column) }
+}
+
+pub spec fn Scale.is_ruled(self, signs: [Sign], step: Int) -> Bool {
+  @width() == signs.size
+    and every column in 0..signs.size { @tick_at(column) == ruled_tick(signs, step, column) }
+}
+
+// The ticks from one label to another on its right, if there's no break between them.
+pub spec fn span(signs: [Sign], left: Int, right: Int) -> Int? {
+  if not (0 <= left < right < signs.size) { return none }
+  (:label(earlier), :label(later)) = (signs[left], signs[right]) else return none
+  if any at in left..right { signs[at] is :skip } { none } else { later - earlier }
+}
+
+pub spec fn has_span(signs: [Sign]) -> Bool {
+  any right in 0..signs.size {
+    any left in 0..right { span(signs, left, right) is not none }
+  }
+}
+
+pub spec fn spans_have_step(signs: [Sign], step: Int) -> Bool {
+  every right in 0..signs.size {
+    every left in 0..right {
+      if span(signs, left, right) is some(ticks) { ticks == step * (right - left) }
+    }
+  }
+}
+
+// So any two labels that have no break between them show the step.
+pub proof fn spans_agree(signs: [Sign], origin: Int, step: Int) {
+  require 0 <= origin <= signs.size, every at in 0..origin { signs[at] is :blank }
+  require agrees(signs[origin..], step)
+
+  claim spans_have_step(signs, step) by {
+    prove every right in 0..signs.size {
+      every left in 0..right {
+        if span(signs, left, right) is some(ticks) { ticks == step * (right - left) }
+      }
+    } by {
+      if left >= origin {
+        counts_on(signs[origin..], step, left - origin, right - origin)
+      }
+    }
+  }
+}
+
+proof fn counts_on(signs: [Sign], step: Int, left: Int, right: Int) {
+  require agrees(signs, step), 0 <= left <= right < signs.size
+  decreases right
+
+  claim if signs[left] is :label(tick) and every at in left..=right { signs[at] is not :skip } {
+    ruled_tick(signs, step, right) == tick + step * (right - left)
+  }
+
+  if left < right { counts_on(signs, step, left, right - 1) }
 }
