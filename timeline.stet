@@ -12,7 +12,7 @@ pub module
 part src/data, src/times, src/legend
 part src/parse_errors, src/lines, src/ruler, src/rows
 part src/draw_errors, src/placing, src/packing, src/painting, src/comparing
-part src/ruler_meaning, src/drawable, src/sameness, proofs/marks
+part src/ruler_meaning, src/row_meaning, src/drawable, src/sameness, proofs/marks
 
 // A drawing that has been read.
 pub type Diagram<T: Time, V: Equal + Copy + Owned> {
@@ -37,7 +37,8 @@ pub fn parse<T: Time, V: Equal + Copy + Owned>(text: Str, legend: Legend<V>) -> 
   lines = read_lines(text)
   top = lines.first() else fail ParseError { line: 1, column: 1, problem: :no_ruler }
   var cell_count = 0
-  for line in lines {
+  for done, line in lines {
+    invariant every above in lines[..done] { above.separator_column == top.separator_column }
     invariant lines.size > 1 or cell_count <= top.cells.size
 
     if line.separator_column != top.separator_column { fail line.error(-1, :misaligned) }

@@ -3,6 +3,7 @@ part of timeline
 
 // Its values may be the cases of a variant, texts, records or anything else that has `==`.
 pub type Legend<V: Equal + Copy + Owned> { values: Map<Char, V> }
+  claim every letter, _ in @values { is_letter(letter) }
 
 pub type LegendError = not_a_letter(Char) | repeated_letter(Char)
 

@@ -16,6 +16,8 @@ fn read_lanes<T: Time, V: Equal + Copy + Owned>(
   ruler: Ruler<T>,
   legend: Legend<V>,
 ) -> List<Lane<T, V>> fails ParseError {
+  proved require every line in lines { line.separator_column == ruler.separator_column() }
+
   var lanes = List<Lane<T, V>>(), names = Set<Text>()
   for line in lines {
     (name, letter) = split_margin(line.margin)
@@ -55,8 +57,19 @@ type Begun<T: Time> { cell: Int, start: Bound<T>, letter: Char? = none }
 
 // Reads a row that begins with `|`, which has events and intervals.
 fn Row.read_marks(self, edit lane: Lane<T, V>) fails ParseError {
+  proved require @line.separator != '=' and @line.separator_column == @ruler.separator_column()
+  claim succeeds == @is_whole()
+  claim if succeeds { @has_added(lane, old lane, @line.cells.size) }
+
   var begun: Begun<T>? = none
   for cell, char in @line.cells {
+    invariant @has_added(lane, old lane, cell)
+    invariant every left in 0..cell { @is_in_marks(left) }
+    invariant begun?.cell == @opener_before(cell)
+    invariant if begun is some(open) {
+      identical(@start_at(open.cell), some(open.start)) and open.letter == @letter_before(cell)
+    }
+
     if @is_filler(cell) { continue }
     if is_letter(char) {
       value = @value_of(char, cell)
@@ -101,9 +114,22 @@ fn Row.read_end(self, cell: Int) -> Bound<T> fails ParseError {
 
 // Reads a row that begins with `=`, where each letter is held until the next letter or dash.
 fn Row.read_holds(self, edit lane: Lane<T, V>) fails ParseError {
+  proved require @line.separator == '=' and @line.separator_column == @ruler.separator_column()
+  claim succeeds == @is_whole()
+  claim if succeeds { @has_added(lane, old lane, @line.cells.size) }
+
   if @letter is not none { fail @line.margin_error(:misplaced('[')) }
   var held: Hold<T, V>? = none
   for cell, char in @line.cells {
+    invariant @has_added(lane, old lane, cell)
+    invariant every left in 0..cell { @is_in_holds(left) }
+    invariant (held is none) == (@held_since(cell) is none)
+    invariant if held is some(open) and @held_since(cell) is some(first) {
+      identical(@time_above(first), some(open.from))
+        and identical(@value_in(first), some(open.value))
+        and open.until is none
+    }
+
     match char {
       '=' if held is not none => {}
       ' ' | '~' if not @has_time(cell) => {}

@@ -16,13 +16,15 @@ spec fn Ruler.is_read_from(self, line: Line) -> Bool {
   opaque
   signs = signs_of<T>(line.cells, @origin + @scale.width())
   line.cells.find_where(char => char != ' ') == @origin
-    and @margin_width == line.separator_column - 2
+    and @separator_column() == line.separator_column
     and any step: Step {
       shows_step<T>(line, signs, step)
         and scale.agrees(signs[@origin..], step)
         and @scale.is_ruled(signs[@origin..], step)
     }
 }
+
+spec fn Ruler.separator_column(self) -> Int { @margin_width + 2 }
 
 // Each label is the time of the column of its first character.
 spec fn Ruler.keeps_labels(self, line: Line) -> Bool {
