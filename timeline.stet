@@ -12,7 +12,7 @@ pub module
 part src/data, src/times, src/legend
 part src/parse_errors, src/lines, src/ruler, src/rows
 part src/draw_errors, src/placing, src/packing, src/painting, src/comparing
-part src/ruler_meaning, src/row_meaning, src/drawable, src/sameness, proofs/marks
+part src/ruler_meaning, src/row_meaning, src/drawable, src/sameness, proofs/marks, proofs/rows
 
 // A drawing that has been read.
 pub type Diagram<T: Time, V: Equal + Copy + Owned> {
@@ -29,6 +29,12 @@ pub fn parse<T: Time, V: Equal + Copy + Owned>(text: Str, legend: Legend<V>) -> 
     read_lines(text).first() is some(top)
       and result.ruler.is_read_from(top)
       and result.ruler.keeps_labels(top)
+  }
+
+  // The lanes have just what their rows show. Each mark has the time of the ruler's column that's
+  // above it on the screen, whichever lane it's in.
+  claim if succeeds {
+    are_read_from(result.lanes, read_lines(text)[1..], result.ruler, legend)
   }
 
   // A ruler by itself is accepted just when its labels can be read, and agree with one step.

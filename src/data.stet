@@ -34,7 +34,16 @@ fn Bound.start_key(self) -> (Bool, Int) {
 }
 
 fn Lane.sort(edit self) {
+  claim @reorders(old self)
+
   @events.sort_by(event => event.at.to_ticks())
   @intervals.sort_by(interval => interval.start.start_key())
   @holds.sort_by(hold => hold.from.to_ticks())
+}
+
+spec fn Lane.reorders(self, other: Lane<T, V>) -> Bool {
+  @name == other.name
+    and is_permutation(@events, other.events)
+    and is_permutation(@intervals, other.intervals)
+    and is_permutation(@holds, other.holds)
 }

@@ -86,6 +86,7 @@ spec fn Row.value_in(self, cell: Int) -> V? { @legend.values.get(try @line.cells
 
 // Nothing in the row is ignored. Each character is filler or part of an item, and each item ends.
 spec fn Row.is_whole(self) -> Bool {
+  opaque
   size = @line.cells.size
   if @line.separator == '=' {
     @letter is none and @held_since(size) is none and every cell in 0..size { @is_in_holds(cell) }
@@ -127,4 +128,74 @@ spec fn Row.has_added(self, lane: Lane<T, V>, before: Lane<T, V>, count: Int) ->
       before.intervals + cells.filter_map(cell => @interval_ending_at(cell)),
     )
     and identical(lane.holds, before.holds + cells.filter_map(cell => @hold_ending_at(cell)))
+}
+
+// There's a lane for each line that has a name, with just the items that its rows show.
+spec fn are_read_from<T: Time, V: Equal + Copy + Owned>(
+  lanes: [Lane<T, V>],
+  lines: [Line],
+  ruler: Ruler<T>,
+  legend: Legend<V>,
+) -> Bool {
+  lanes.map(lane => lane.name) == lines.filter_map(line => line.name())
+    and (every at, line in lines {
+      lane_above(lines[..at + 1]) is not none and row_of(line, ruler, legend).is_whole()
+    })
+    and every lane in lanes {
+      rows = rows_of(lines, lane.name)
+      is_permutation(lane.events, events_in(rows, ruler, legend))
+        and is_permutation(lane.intervals, intervals_in(rows, ruler, legend))
+        and is_permutation(lane.holds, holds_in(rows, ruler, legend))
+    }
+}
+
+spec fn events_in<T: Time, V: Equal + Copy + Owned>(
+  lines: [Line],
+  ruler: Ruler<T>,
+  legend: Legend<V>,
+) -> [Event<T, V>] {
+  lines.flat_map(
+    line => range_list(0, line.cells.size)
+      .filter_map(cell => row_of(line, ruler, legend).event_at(cell))
+  )
+}
+
+spec fn intervals_in<T: Time, V: Equal + Copy + Owned>(
+  lines: [Line],
+  ruler: Ruler<T>,
+  legend: Legend<V>,
+) -> [Interval<T, V>] {
+  lines.flat_map(
+    line => range_list(0, line.cells.size)
+      .filter_map(cell => row_of(line, ruler, legend).interval_ending_at(cell))
+  )
+}
+
+spec fn holds_in<T: Time, V: Equal + Copy + Owned>(
+  lines: [Line],
+  ruler: Ruler<T>,
+  legend: Legend<V>,
+) -> [Hold<T, V>] {
+  lines.flat_map(
+    line => range_list(0, line.cells.size)
+      .filter_map(cell => row_of(line, ruler, legend).hold_ending_at(cell))
+  )
+}
+
+spec fn row_of<T: Time, V: Equal + Copy + Owned>(
+  line: Line,
+  ruler: Ruler<T>,
+  legend: Legend<V>,
+) -> Row<T, V> {
+  Row { line, ruler, legend, letter: line.letter() }
+}
+
+spec fn rows_of(lines: [Line], name: Text) -> [Line] {
+  last = lines.last() else return []
+  rows_of(lines[..lines.size - 1], name) + if lane_above(lines) == name { [last] } else { [] }
+}
+
+// The last of these lines is in the lane that was named last.
+spec fn lane_above(lines: [Line]) -> Text? {
+  (try lines.last()).name() else lane_above(lines[..lines.size - 1])
 }

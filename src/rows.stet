@@ -17,11 +17,25 @@ fn read_lanes<T: Time, V: Equal + Copy + Owned>(
   legend: Legend<V>,
 ) -> List<Lane<T, V>> fails ParseError {
   proved require every line in lines { line.separator_column == ruler.separator_column() }
+  claim if succeeds { are_read_from(result, lines, ruler, legend) }
 
   var lanes = List<Lane<T, V>>(), names = Set<Text>()
-  for line in lines {
-    (name, letter) = split_margin(line.margin)
-    if not name.is_empty() {
+  for done, line in lines {
+    invariant lanes.map(each => each.name) == lines[..done].filter_map(each => each.name())
+    invariant every at in 0..done {
+      lane_above(lines[..at + 1]) is not none and row_of(lines[at], ruler, legend).is_whole()
+    }
+
+    invariant lane_above(lines[..done]) == lanes.last()?.name
+    invariant every each in lanes { names.has(each.name) }
+    invariant every at in 0..lanes.size - 1 { lanes[at].name != lanes[lanes.size - 1].name }
+    invariant every other: Text { names.has(other) or rows_of(lines[..done], other).is_empty() }
+    invariant every each in lanes {
+      has_rows(each, rows_of(lines[..done], each.name), ruler, legend)
+    }
+
+    letter = line.letter()
+    if line.name() is some(name) {
       // The margin has two letters, and the name couldn't be drawn again with just the first.
       if not is_lane_name(name) { fail line.margin_error(:misplaced('[')) }
 
@@ -37,12 +51,36 @@ fn read_lanes<T: Time, V: Equal + Copy + Owned>(
 
     edit lane = lanes.last() else fail line.margin_error(:missing_name)
     row = Row { line, ruler, legend, letter }
+    spec before = lane
+    prove has_rows(before, rows_of(lines[..done], lane.name), ruler, legend)
     if line.separator == '=' { row.read_holds(edit lane) } else { row.read_marks(edit lane) }
+    proof one_more_row(before, lane, rows_of(lines[..done], lane.name), line, ruler, legend)
+    prove lane_above(lines[..done + 1]) == lane.name
+    spec current = lane.name
+    prove every other: Text {
+      rows_of(lines[..done + 1], other)
+        == rows_of(lines[..done], other) + if other == current { [line] } else { [] }
+    }
   }
 
-  for edit lane in lanes { lane.sort() }
+  spec unsorted = lanes
+  for done, edit lane in lanes {
+    invariant lanes.size == unsorted.size and every at in 0..lanes.size {
+      if at < done { lanes[at].reorders(unsorted[at]) } else { identical(lanes[at], unsorted[at]) }
+    }
+
+    lane.sort()
+  }
+
   lanes
 }
+
+fn Line.name(self) -> Text? {
+  name = split_margin(@margin).0
+  if name.is_empty() { none } else { name }
+}
+
+fn Line.letter(self) -> Char? { split_margin(@margin).1 }
 
 // Splits a margin such as `room [a]` into the lane's name and the row's letter.
 fn split_margin(margin: Str) -> (Str, Char?) {
