@@ -16,6 +16,18 @@ const separators = ascii_set("|=")
 
 // Leaves out comments and blank lines.
 fn read_lines(text: Str) -> List<Line> fails ParseError {
+  // No other line is left out, and none is moved or repeated.
+  claim if succeeds {
+    result.map(line => line.number - 1)
+      == range_list(0, text.lines().size).filter(at => not content_of(text.lines()[at]).is_empty())
+  }
+
+  claim if succeeds {
+    every line in result {
+      text.lines().get(line.number - 1) is some(whole) and line.is_cut_from(content_of(whole))
+    }
+  }
+
   var lines = List<Line>()
   for index, whole in text.lines() {
     content = whole.cut('#').0.trim_end()
@@ -28,6 +40,8 @@ fn read_lines(text: Str) -> List<Line> fails ParseError {
 // A tab or a wide character is refused, since marks that look lined up would then be in different
 // columns. A margin may have wide characters, because only its width matters.
 fn read_line(number: Int, content: Str) -> Line fails ParseError {
+  claim if succeeds { result.number == number and result.is_cut_from(content) }
+
   at = content.find_in(separators)
     else fail ParseError { line: number, column: 1, problem: :no_separator }
   margin = content[..at]
@@ -73,6 +87,18 @@ fn text_of(cells: [Char]) -> Text {
   var text = ""
   for char in cells { text.push_char(char) }
   text
+}
+
+spec fn content_of(line: Str) -> [u8] { line.cut('#').0.trim_end() }
+
+// Each cell is one column wide, so cell 0 is just right of the separator on the screen, and so on.
+spec fn Line.is_cut_from(self, content: Str) -> Bool {
+  at = content.bytes.find_where(byte => byte is '|' | '=') else return false
+  @separator == Char(content[at])
+    and @margin == content[..at].trim()
+    and @separator_column == unicode.display_width(content[..at]) + 1
+    and @cells == content[at + 1..].char_list()
+    and every char in @cells { unicode.char_width(char) == 1 }
 }
 
 spec fn spells(text: Str, cells: [Char]) -> Bool {
