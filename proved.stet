@@ -51,6 +51,9 @@ fn is_named<T: Time>(diagram: Diagram<T, Text>, lanes: [Lane<T, Text>], at: T) -
     result == every column: Int { diagram.time_at(column) != at }
   }
 
+  // Without this, the proof takes a long search.
+  prove identical(T.from_ticks(at.to_ticks()), some(at))
+
   _ = diagram.draw(lanes) catch error { return error.times().has(at) }
   false
 }

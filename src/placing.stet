@@ -21,15 +21,21 @@ fn Lane.items(self) -> List<Item<T, V>> {
   }
 
   var items = List<Item<T, V>>()
-  for Interval { start, end, value } in @intervals {
+  for done, Interval { start, end, value } in @intervals {
+    invariant identical(items, items_of(self)[..done])
+
     items.push(Item { kind: :interval, start, end, value })
   }
 
-  for Event { at, value } in @events {
+  for done, Event { at, value } in @events {
+    invariant identical(items, items_of(self)[..@intervals.size + done])
+
     items.push(Item { kind: :event, start: :closed(at), end: :closed(at), value })
   }
 
-  for Hold { from, until, value } in @holds {
+  for done, Hold { from, until, value } in @holds {
+    invariant identical(items, items_of(self)[..@intervals.size + @events.size + done])
+
     end: Bound<T> = if until is some(at) { :open(at) } else { :unbounded }
     items.push(Item { kind: :hold, start: :closed(from), end, value })
   }
