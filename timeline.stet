@@ -44,6 +44,7 @@ pub fn parse<T: Time, V: Equal + Copy + Owned>(text: Str, legend: Legend<V>) -> 
   top = lines.first() else fail ParseError { line: 1, column: 1, problem: :no_ruler }
   var cell_count = 0
   for done, line in lines {
+    // This is why a cell is in the same place on the screen in every row.
     invariant every above in lines[..done] { above.separator_column == top.separator_column }
     invariant lines.size > 1 or cell_count <= top.cells.size
 
@@ -51,12 +52,6 @@ pub fn parse<T: Time, V: Equal + Copy + Owned>(text: Str, legend: Legend<V>) -> 
 
     // A `>` points off the ruler, so it doesn't make the ruler longer.
     cell_count = max(cell_count, line.cells.size - if line.cells.last() == '>' { 1 } else { 0 })
-  }
-
-  prove lines.size > 1 or is_ruler<T>(top, cell_count) == is_ruler<T>(top, 0) by {
-    prove lines.size > 1 or signs_of<T>(top.cells, cell_count) == signs_of<T>(top.cells, 0)
-    unfold is_ruler<T>(top, cell_count)
-    unfold is_ruler<T>(top, 0)
   }
 
   ruler = read_ruler<T>(top, cell_count)

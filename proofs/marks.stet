@@ -41,23 +41,8 @@ spec fn Ruler.is_placed(self, placed: Bound<Int>, bound: Bound<T>) -> Bool {
   }
 }
 
-proof fn same_letter<V: Equal + Copy + Owned>(legend: Legend<V>, a: V, b: V) {
-  claim if legend.letter_of(a) is some(x) and legend.letter_of(b) is some(y) {
-    (x == y) == (a == b)
-  }
-}
-
-proof fn same_column<T: Time>(
-  ruler: Ruler<T>,
-  x: Bound<Int>,
-  a: Bound<T>,
-  y: Bound<Int>,
-  b: Bound<T>,
-) {
-  require ruler.is_placed(x, a), ruler.is_placed(y, b)
-  claim (x == y) == same_bound(a, b)
-}
-
+// No two columns have one time, and equal values get one letter, so marks differ just when their
+// items do.
 proof fn same_mark<T: Time, V: Equal + Copy + Owned>(
   diagram: Diagram<T, V>,
   x: Mark,
@@ -67,10 +52,6 @@ proof fn same_mark<T: Time, V: Equal + Copy + Owned>(
 ) {
   require diagram.is_mark(x, a), diagram.is_mark(y, b)
   claim (x == y) == same_item(a, b)
-
-  same_letter(diagram.legend, a.value, b.value)
-  same_column(diagram.ruler, x.start, a.start, y.start, b.start)
-  same_column(diagram.ruler, x.end, a.end, y.end, b.end)
 }
 
 proof fn same_count<T: Time, V: Equal + Copy + Owned>(
@@ -101,25 +82,16 @@ proof fn same_marks<T: Time, V: Equal + Copy + Owned>(
   require diagram.are_marks(xs, a), diagram.are_marks(ys, b)
   claim is_permutation(xs, ys) == same_items(a, b)
 
-  prove diagram.are_marks(xs + ys, a + b)
+  // On each side, a mark is there as many times as its item.
   prove every at in 0..(a + b).size {
     xs.count_of((xs + ys)[at]) == copies(a, (a + b)[at])
       and ys.count_of((xs + ys)[at]) == copies(b, (a + b)[at])
   } by {
     same_count(diagram, xs, a, (xs + ys)[at], (a + b)[at])
+
+    // The same for the other side.
     same_count(diagram, ys, b, (xs + ys)[at], (a + b)[at])
   }
-}
-
-proof fn placed_by_name<T: Time, V: Equal + Copy + Owned>(
-  diagram: Diagram<T, V>,
-  placed: [PlacedLane],
-  lanes: [Lane<T, V>],
-  name: Str,
-) {
-  require diagram.are_placed(placed, lanes)
-  claim diagram.are_marks(marks_named(placed, name), items_named(lanes, name))
-  claim has_lane(placed, name) == any lane in lanes { lane.name == name }
 }
 
 spec fn marks_agree(expected: [PlacedLane], actual: [PlacedLane], inputs: [Str]) -> Bool {
@@ -144,8 +116,6 @@ proof fn marks_decide<T: Time, V: Equal + Copy + Owned>(
       and is_permutation(marks_named(expected, name), marks_named(actual, name))
         == same_items(items_named(diagram.lanes, name), items_named(lanes, name))
   } by {
-    placed_by_name(diagram, expected, diagram.lanes, name)
-    placed_by_name(diagram, actual, lanes, name)
     same_marks(
       diagram,
       marks_named(expected, name),
@@ -156,6 +126,7 @@ proof fn marks_decide<T: Time, V: Equal + Copy + Owned>(
   }
 }
 
+// Equal counts mean that each item has a match, since one that can be drawn is equal to itself.
 proof fn none_is_lost<T: Time, V: Equal + Copy + Owned>(
   diagram: Diagram<T, V>,
   lanes: [Lane<T, V>],
@@ -171,10 +142,8 @@ proof fn none_is_lost<T: Time, V: Equal + Copy + Owned>(
   lane = lanes[at]
   items = items_of(lane)
   found = items_named(others, lane.name)
-  prove identical(items_named(lanes, lane.name), items)
   if same_items(items, found) or same_items(found, items) {
     prove every item in items { same_item(item, item) }
-    prove every item in items { copies(items, item) > 0 }
     prove every item in items { copies(found, item) > 0 }
     prove every item in items {
       any each in found { same_item(each, item) }

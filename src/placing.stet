@@ -21,9 +21,7 @@ fn Lane.items(self) -> List<Item<T, V>> {
   }
 
   var items = List<Item<T, V>>()
-  for done, Interval { start, end, value } in @intervals {
-    invariant identical(items, items_of(self)[..done])
-
+  for Interval { start, end, value } in @intervals {
     items.push(Item { kind: :interval, start, end, value })
   }
 
@@ -100,16 +98,7 @@ fn Diagram.place_items<T: Time, V: Equal + Copy + Owned + Shown>(
   }
 
   var marks = List<Mark>()
-  for done, item in items {
-    invariant if obstacles.is_empty() { @are_marks(marks, items[..done]) }
-    invariant obstacles.is_empty()
-      == ((old obstacles).is_empty() and every each in items[..done] { @fits(each) })
-    invariant every at: T {
-      names_time(obstacles, at)
-        == (names_time(old obstacles, at)
-          or (not @ruler.has_column(at) and any each in items[..done] { each.has_time(at) }))
-    }
-
+  for item in items {
     var problems = List<DrawProblem<T>>()
     if @place_item(item, edit problems) is some(mark) { marks.push(mark) }
     spec before = obstacles

@@ -110,10 +110,6 @@ fn infer_step(line: Line, signs: [Sign]) -> Step fails ParseError {
 
   var previous: (Int, Int)? = none
   for cell, sign in signs {
-    invariant every right in 0..cell {
-      every left in 0..right { scale.span(signs, left, right) is none }
-    }
-
     invariant if previous is some((left, earlier)) {
       0 <= left < cell
         and signs[left] == :label(earlier)
