@@ -1,10 +1,12 @@
 // This file is only here for its proofs. A generic function is proved for the types that it's
 // called with, so this calls the package with each type of time.
 import time { Date, TimeOfDay }
-import ./timeline { Diagram, Lane, Time }
+import ./timeline { Diagram, Lane, Legend, Time }
 
 pub data Sample<T: Time> {
   diagram: Diagram<T, Text>,
+  text: Text,
+  legend: Legend<Text>,
   lanes: List<Lane<T, Text>>,
   left: Int,
   right: Int,
@@ -22,6 +24,7 @@ fn keeps_laws<T: Time + Ordered>(sample: Sample<T>) -> Bool {
   goes_forward(sample.diagram, sample.left, sample.right)
     and ticks_are_exact(sample.at, sample.ticks)
     and is_named(sample.diagram, sample.lanes, sample.at)
+    and is_read<T>(sample.text, sample.legend)
     and passes(sample.diagram, sample.lanes)
 }
 
@@ -56,6 +59,12 @@ fn is_named<T: Time>(diagram: Diagram<T, Text>, lanes: [Lane<T, Text>], at: T) -
 
   _ = diagram.draw(lanes) catch error { return error.times().has(at) }
   false
+}
+
+// The claims are on `parse`.
+fn is_read<T: Time>(text: Str, legend: Legend<Text>) -> Bool {
+  _ = timeline.parse<T, Text>(text, legend) catch _ { return false }
+  true
 }
 
 // The claims are on `assert_matches`, and on `check`, which it calls.

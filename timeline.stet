@@ -71,7 +71,11 @@ NoSuchLane is Shown {
 
 // Returns the time of a column, counted from 0 at the first label. A column has none if it's in a
 // break or off the ruler.
-pub fn Diagram.time_at(self, column: Int) -> T? { @ruler.time_at(column) }
+pub fn Diagram.time_at(self, column: Int) -> T? {
+  claim identical(result, @ruler.time_at(column))
+
+  @ruler.time_at(column)
+}
 
 // Draws lanes under this diagram's ruler, with its legend. Nothing is rounded or left out: if any
 // item can't be drawn exactly, the failure lists every one.

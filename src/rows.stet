@@ -17,7 +17,7 @@ fn read_lanes<T: Time, V: Equal + Copy + Owned>(
   legend: Legend<V>,
 ) -> List<Lane<T, V>> fails ParseError {
   proved require every line in lines { line.separator_column == ruler.separator_column() }
-  claim if succeeds { are_read_from(result, lines, ruler, legend) }
+  claim if succeeds { are_read_from(result, lines, ruler, legend) } else { not lines.is_empty() }
 
   var lanes = List<Lane<T, V>>(), names = Set<Text>()
   for done, line in lines {

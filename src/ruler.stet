@@ -136,6 +136,16 @@ fn infer_step(line: Line, signs: [Sign]) -> Step fails ParseError {
   fail line.margin_error(:missing_step)
 }
 
-fn Ruler.time_at(self, column: Int) -> T? { time_of<T>(try @scale.tick_at(column)) }
+fn Ruler.time_at(self, column: Int) -> T? {
+  // The claims about labels are in ticks, and those about rows use this function, so this joins
+  // them.
+  claim if @scale.tick_at(column) is some(tick) and Int.min_value() <= tick <= Int.max_value() {
+    identical(result, T.from_ticks(Int(tick)))
+  } else {
+    result is none
+  }
+
+  time_of<T>(try @scale.tick_at(column))
+}
 
 fn time_of<T: Time>(tick: i128) -> T? { T.from_ticks(try Int.of(tick)) }
