@@ -87,11 +87,19 @@ For any other, such as beats or nanoseconds, give your own type the trait `Time`
 A comparison ignores the order of lanes and of items. A lane that you leave out counts as empty, unless it's named in `inputs`, which is optional. To draw or compare, the legend's values have to be printable (`Shown`).
 
 ## What's proved
-- Time increases from each column to any column on its right, across breaks too, for all five types of time.
-- Once a ruler's labels and step have been read, it's accepted exactly when every label agrees with the scale, and each label is then the time of its column. Reading the labels and working out the step are only tested.
-- When a time of one of those types is looked up for drawing, it gets a column exactly when one has that very time. Listing all those that don't is only tested.
-- Once a lane's items have their columns and letters, no difference is found exactly when the same ones are on both sides, as many times each. Giving them those, pairing up the lanes and drawing the picture are only tested.
+These are proved for the five types of time, with a legend of texts. Values of other types go through the same code. A `Time` of your own has to keep the rules in the trait's comments, and nothing checks that it does. The proofs are about calls that return, so they don't rule out a panic.
+
+| Proved | Where the proof stops, and tests take over |
+|-|-|
+| Time increases from each column to any column on its right, across breaks too. | |
+| Every label is the time of its column, and the other columns count on from it by one step. The step is the one in the margin, or else the one that two labels with no break between them show. A short label is read in the light of the one just before it. A ruler by itself is accepted exactly when its labels can be read and agree with such a step. | Turning the text of one label or step into a time, and how far past its last label the ruler reaches. |
+| Marks in the same column of the screen have the same time in every lane, which is the time that the ruler has there. | Widths on the screen are taken from the `unicode` package. |
+| If a diagram is accepted, each lane has just the events, intervals and held values that its rows show. No line or mark is ignored. | Reading a name and a letter from a margin, putting items in order of time, and that a good diagram with lanes is accepted. |
+| `draw` fails exactly when a time has no column, a value has no letter, an item has no length, or a lane's name is bad or repeated. Its `times()` are all of the data's times that have no column, and no others. | Which names are bad, the order of `times()`, and what each obstacle says. |
+| `check` passes exactly when both sides can be drawn, and each lane has the same items on both, as many times each, apart from inputs that were left out. `assert_matches` only returns if that's so. | That a diagram's own lanes can be drawn, which a NaN prevents. That `assert_matches` returns on a match. The picture, including all that `compare` returns. |
+
+The claims are on `parse`, `draw` and `check` in timeline.stet, and in proved.stet. Their terms are defined in src/ruler_meaning.stet, src/row_meaning.stet, src/drawable.stet and src/sameness.stet.
 
 **Checked on every call:** `draw` reads its own drawing back, and panics if that isn't the data that it was given, in order of time.
 
-**Only tested:** reading rows, including that marks in one column get the same time in every lane, and that `draw` succeeds on all data that fits the ruler. The tests draw generated data and every pair of kinds of item, read every row of up to five columns, and run diagrams of about a megabyte.
+**Only tested:** the right-hand column above, what a ParseError says, and that `draw` never has to panic. The tests generate rulers in all five types of time, and read rows and draw generated data beneath them. They check verdicts against a plain model, draw every pair of kinds of item, read every row of up to five columns, and run diagrams of about a megabyte.
