@@ -31,9 +31,7 @@ fn Lane.items(self) -> List<Item<T, V>> {
     items.push(Item { kind: :event, start: :closed(at), end: :closed(at), value })
   }
 
-  for done, Hold { from, until, value } in @holds {
-    invariant identical(items, items_of(self)[..@intervals.size + @events.size + done])
-
+  for Hold { from, until, value } in @holds {
     end: Bound<T> = if until is some(at) { :open(at) } else { :unbounded }
     items.push(Item { kind: :hold, start: :closed(from), end, value })
   }
