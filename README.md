@@ -82,7 +82,7 @@ For any other, such as beats or nanoseconds, give your own type the trait `Time`
 | `diagram.draw(lanes)` | Draws other data under the same ruler. If it can't do that exactly, it fails with a DrawError, whose `times()` are those between columns, in a break or off the ruler |
 | `diagram.compare(actual, inputs)` | Returns a picture like the one above. Whatever can't be drawn is listed below it |
 | `diagram.check(actual, inputs)` | Fails with that picture, unless the results match |
-| `diagram.assert_matches(actual, inputs)` | Panics with it instead, which the test runner prints more readably |
+| `diagram.assert_matches(actual, inputs)` | Panics with it instead, which the test runner prints more readably. The runner only prints 2,000 bytes, so a longer picture is narrowed to the first difference and its lane |
 
 A comparison ignores the order of lanes and of items. A lane that you leave out counts as empty, unless it's named in `inputs`, which is optional. To draw or compare, the legend's values have to be printable (`Shown`).
 

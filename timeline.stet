@@ -157,7 +157,7 @@ pub fn Diagram.check<T: Time, V: Equal + Copy + Owned + Shown>(
 
 // Panics with the picture from `compare` unless `actual` is just what the diagram shows. Use this
 // in a test, since the test runner prints a panic line by line, and a failure as one escaped
-// string.
+// string. If the picture is too long for the runner, this shows just the first lane that differs.
 pub fn Diagram.assert_matches<T: Time, V: Equal + Copy + Owned + Shown>(
   self,
   actual: [Lane<T, V>],
@@ -165,8 +165,15 @@ pub fn Diagram.assert_matches<T: Time, V: Equal + Copy + Owned + Shown>(
 ) {
   claim @can_draw(actual) and @shows(actual, inputs)
 
-  @check(actual, inputs) catch mismatch { panic("{mismatch}") }
+  @check(actual, inputs) catch whole {
+    is_cut_short = "{whole}".size > max_printed_bytes
+    mismatch = if is_cut_short { Mismatch { picture: @excerpt(actual, inputs) } } else { whole }
+    panic("{mismatch}")
+  }
 }
+
+// The test runner prints this much of a value in a panic's message.
+const max_printed_bytes = 2000
 
 pub data Mismatch { picture: Text }
 

@@ -60,6 +60,24 @@ test "a bad name doesn't hide its lane's times" {
     == [7]
 }
 
+test "an excerpt has the first difference, and just its lane" {
+  diagram = parse<Int, Text>("5 | 0\nx | a--\ny | -a-\nz | --a", Legend([('a', "ant")]))
+  expect diagram.excerpt([Lane { name: "y", events: [ant(10)] }], ["x"]) == """
+    # The whole picture is too long to print here, but `compare` returns it.
+    # This is the first difference, and then its lane:
+    # y: missing ant at 5
+    5 | 0
+    # expected
+    y | -a-
+    # actual
+    y | --a
+    #    ^^
+    # y: missing ant at 5
+    # y: unexpected ant at 10
+
+    """
+}
+
 test "the check on each drawing notices a wrong time, value, name or ruler" {
   diagram = parse<Int, Text>("5 | 0\nx | -a-", Legend([('a', "ant"), ('b', "bee")]))
   expect diagram.reads_back("5 | 0\nx | -a-", diagram.lanes)

@@ -6,8 +6,9 @@ import ./matching { surplus }
 // How one lane's actual marks differ from those that were expected.
 data Difference { missing: List<Mark>, unexpected: List<Mark> }
 
-// `notes` has a line for each item that differs or couldn't be drawn.
-data Comparison { picture: Text, notes: List<Text> }
+// There's a note for each item that differs or couldn't be drawn.
+data Comparison { picture: Text, notes: List<Note> }
+data Note { lane: Text, text: Text }
 
 fn difference(expected: [Mark], actual: [Mark]) -> Difference {
   // Nothing is reported just when each mark is there as many times as it was expected.
@@ -28,7 +29,7 @@ fn Diagram.comparison<T: Time, V: Equal + Copy + Owned + Shown>(
   expected = @place(@lanes)
   actual = @place(lanes)
   empty_cells = @ruler.empty_cells()
-  var rows: List<PaintedRow> = [@ruler.paint(), :comment("expected")], notes = List<Text>()
+  var rows: List<PaintedRow> = [@ruler.paint(), :comment("expected")], notes = List<Note>()
   for lane in expected.lanes { rows.append(paint_lane(lane, empty_cells)) }
   rows.push(:comment("actual"))
   pairs = pair_up(expected.lanes, actual.lanes, inputs)
@@ -39,8 +40,8 @@ fn Diagram.comparison<T: Time, V: Equal + Copy + Owned + Shown>(
     found = difference(wanted, lane.marks)
     rows.append(paint_lane(lane, empty_cells))
     if paint_pointers(found, @ruler.scale.width()) is some(row) { rows.push(row) }
-    for mark in found.missing { notes.push("{lane.name}: missing {@describe(mark)}") }
-    for mark in found.unexpected { notes.push("{lane.name}: unexpected {@describe(mark)}") }
+    for mark in found.missing { notes.push(@note(lane.name, "missing", mark)) }
+    for mark in found.unexpected { notes.push(@note(lane.name, "unexpected", mark)) }
   }
 
   proof if expected.obstacles.is_empty() and actual.obstacles.is_empty() {
@@ -48,9 +49,28 @@ fn Diagram.comparison<T: Time, V: Equal + Copy + Owned + Shown>(
   }
 
   // The diagram's own lanes only have obstacles if a value isn't equal to itself, as with a NaN.
-  for obstacle in expected.obstacles + actual.obstacles { notes.push("{obstacle}") }
-  for note in notes { rows.push(:comment(note)) }
+  for obstacle in expected.obstacles + actual.obstacles {
+    notes.push(Note { lane: obstacle.lane, text: "{obstacle}" })
+  }
+
+  for note in notes { rows.push(:comment(note.text)) }
   Comparison { picture: @ruler.line_up(rows), notes }
+}
+
+// Draws just the first lane that differs. Its first note goes on top, in case even this is cut
+// short.
+fn Diagram.excerpt<T: Time, V: Equal + Copy + Owned + Shown>(
+  self,
+  actual: [Lane<T, V>],
+  inputs: [Str],
+) -> Text {
+  first = @comparison(actual, inputs).notes.first() else panic("an excerpt is of a mismatch")
+  narrowed = Diagram { ..self, lanes: @lanes.filter(lane => lane.name == first.lane) }
+  @ruler.line_up([
+    :comment("The whole picture is too long to print here, but `compare` returns it."),
+    :comment("This is the first difference, and then its lane:"),
+    :comment(first.text),
+  ]) + narrowed.compare(actual.filter(lane => lane.name == first.lane), inputs)
 }
 
 // Gives each actual lane the marks that were expected of it, in the diagram's order. A lane that
@@ -138,11 +158,17 @@ fn ends_of(mark: Mark, width: Size) -> List<End> {
   [start, End { ..start, column: last_column(mark, width), symbol: closer(mark.end) }]
 }
 
-// Describes a mark by its times and its value.
-fn Diagram.describe<T: Time, V: Equal + Copy + Owned + Shown>(self, mark: Mark) -> Text {
+// Says what's wrong with a mark, and describes it by its times and its value.
+fn Diagram.note<T: Time, V: Equal + Copy + Owned + Shown>(
+  self,
+  lane: Str,
+  fault: Str,
+  mark: Mark,
+) -> Note {
   value = @legend.values.get(mark.value) else panic("a mark's letter is from the legend")
   start = @ruler.bound_at(mark.start)
-  Item { kind: mark.kind, start, end: @ruler.bound_at(mark.end), value }.describe()
+  item = Item { kind: mark.kind, start, end: @ruler.bound_at(mark.end), value }
+  Note { lane, text: "{lane}: {fault} {item.describe()}" }
 }
 
 fn Ruler.bound_at(self, bound: Bound<Int>) -> Bound<T> {
