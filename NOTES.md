@@ -19,7 +19,8 @@ SPEC.md is a brief, so these were decided here. The owner may want them otherwis
 - Each letter in a `=` row is a held value of its own, so `aa-` is two of them and doesn't match `a=-`. They're never merged, since they wouldn't read back exactly.
 - Held values may overlap within a lane, on different rows, so that a faulty result can still be drawn.
 - A row of held values that stops without `-` or `>` is refused, since it could mean either.
-- A name can be used for only one lane. It can't be empty, have `|`, `=`, `#` or a control character, begin or end with a space, or end with a word such as `[a]`.
+- A name can be used for only one lane. It can't be empty or invisible, have `|`, `=`, `#` or a control character, begin or end with a space, or end with a word such as `[a]`.
+- Any Unicode space pads a margin, such as a full-width or no-break one. A margin that shows nothing continues the lane above.
 - A space in a row is the same as a dash, except that a held value carries on through spaces in a break. A `~` is only allowed in a column that has no time.
 - The columns under a label's own characters count as usual, so a break can't begin until after them.
 - A label or a step that's finer than its type is refused, and never rounded.

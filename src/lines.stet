@@ -54,7 +54,7 @@ fn read_line(number: Int, content: Str) -> Line fails ParseError {
 
   line = Line {
     number,
-    margin: margin.trim(),
+    margin: trim_margin(margin),
     separator: Char(content[at]),
     separator_column: unicode.display_width(margin) + 1,
     cells: content[at + 1..].char_list(),
@@ -65,6 +65,18 @@ fn read_line(number: Int, content: Str) -> Line fails ParseError {
   }
 
   line
+}
+
+// Removes the padding from a margin or a name. One that shows nothing on the screen is empty.
+fn trim_margin(margin: Str) -> Str {
+  is_unseen = margin.chars.all(char => is_padding(char) or unicode.is_default_ignorable(char))
+  if is_unseen { "" } else { unicode.trim_where(margin, is_padding) }
+}
+
+// Any space, even one with no width. Joiners are invisible too, but a word or an emoji can end in
+// one.
+fn is_padding(char: Char) -> Bool {
+  char.is_space() or char is '\u{200b}' | '\u{2060}' | '\u{feff}'
 }
 
 fn is_one_column(char: Char) -> Bool {
@@ -95,7 +107,7 @@ spec fn content_of(line: Str) -> [u8] { line.cut('#').0.trim_end() }
 spec fn Line.is_cut_from(self, content: Str) -> Bool {
   at = content.bytes.find_where(byte => byte is '|' | '=') else return false
   @separator == Char(content[at])
-    and @margin == content[..at].trim()
+    and @margin == trim_margin(content[..at])
     and @separator_column == unicode.display_width(content[..at]) + 1
     and @cells == content[at + 1..].char_list()
     and every char in @cells { unicode.char_width(char) == 1 }

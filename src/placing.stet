@@ -180,7 +180,7 @@ fn problem_with_name<T: Time>(name: Str, taken: Set<Text>) -> DrawProblem<T>? {
 // Whether the name would be read back from a margin as it is.
 fn is_lane_name(name: Str) -> Bool {
   not name.is_empty()
-    and name == name.trim()
+    and name == trim_margin(name)
     and name.chars.all(char => char is not '|' | '=' | '#' and not char.is_unsafe_to_print())
     and split_margin(name).1 is none
 }

@@ -84,10 +84,10 @@ fn Line.letter(self) -> Char? { split_margin(@margin).1 }
 
 // Splits a margin such as `room [a]` into the lane's name and the row's letter.
 fn split_margin(margin: Str) -> (Str, Char?) {
-  (before, after) = margin.cut_last(' ')
-  ['[', letter, ']'] = (after else margin).char_list() else return (margin, none)
+  (before, last_word) = unicode.split_suffix_where(margin, char => not is_padding(char))
+  ['[', letter, ']'] = last_word.char_list() else return (margin, none)
   if not is_letter(letter) { return (margin, none) }
-  (if after is none { "" } else { before.trim_end() }, letter)
+  (trim_margin(before), letter)
 }
 
 // An interval whose end hasn't been reached yet.

@@ -72,9 +72,9 @@ test "names whose width is hard to tell are lined up" {
     "❤\u{fe0f}",
     "👩\u{200d}",
     "👩\u{200d}💻",
-    "\u{fe0f}",
+    "\u{fe0f}x",
     "🇫",
-    "\u{a0}",
+    "x\u{a0}y",
   )
   lanes = [
     lane_of(name, [Sketch { shape: :interval(:closed, :open), from: 0, to: 1, color: :blue }]),
