@@ -1,7 +1,7 @@
 // A caller's type that breaks the rules of `Time` mustn't get a wrong answer.
 import sim
 import tasks
-import timeline { Event, Lane, Legend, Time }
+import timeline { Diagram, Event, Hold, Interval, Lane, Legend, Time }
 
 // Its ticks are microseconds, so they round it.
 data Nanos { count: Int }
@@ -14,9 +14,73 @@ Nanos is Time {
   fn label(self) -> Text { "{@count}" }
 }
 
+// Its ticks wrap around, where they should run out.
+data Hour { number: Int }
+
+Hour is Time {
+  fn to_ticks(self) -> Int { @number }
+  fn from_ticks(ticks: Int) -> Hour? { Hour { number: ticks.floor_mod(12) } }
+  fn read_label(label: Str, _previous: Hour?) -> Hour? { Hour { number: try label.to_int() } }
+  fn read_step(step: Str) -> Int? { step.to_int() }
+  fn label(self) -> Text { "{@number}" }
+}
+
+fn parse<T: Time>(text: Str) -> Diagram<T, Int> { timeline.parse<T, Int>(text, Legend([('a', 1)])) }
+
 test "a result that's 500 ns late doesn't pass" {
-  diagram = timeline.parse<Nanos, Int>("1 | 0\nx | -a", Legend([('a', 1)]))
+  diagram = parse<Nanos>("1 | 0\nx | -a")
   late = Lane<Nanos, Int> { name: "x", events: [Event { at: Nanos { count: 1500 }, value: 1 }] }
   sim.allow_panics(1)
   expect tasks.isolated(() => diagram.assert_matches([late])) fails tasks.StopReport { .. }
+}
+
+type Error = Int where 0 <= it < 1000
+
+test "a check only passes if every time is exactly the one that was drawn" (error: Error) {
+  diagram = parse<Nanos>("1 | 0\nx | a[a)\n  = -a=-")
+  wrong = each(0..5)
+  times = List.filled_by(5, at => Nanos {
+    count: [0, 1000, 3000, 1000, 3000][at] + if at == wrong { error } else { 0 },
+  })
+
+  lane = Lane<Nanos, Int> {
+    name: "x",
+    events: [Event { at: times[0], value: 1 }],
+    intervals: [Interval { start: :closed(times[1]), end: :open(times[2]), value: 1 }],
+    holds: [Hold { from: times[3], until: times[4], value: 1 }],
+  }
+
+  sim.allow_panics(1)
+  tasks.isolated(() => diagram.assert_matches([lane])) catch _ {
+    expect error != 0
+    return
+  }
+
+  expect error == 0
+}
+
+test "a label that's accepted is the time of its column" (error: Error) {
+  count = 1000 + error
+  sim.allow_panics(1)
+  diagram = tasks.isolated(() => parse<Nanos>("1 | {count}")) catch tasks.StopReport(_) {
+    expect error != 0
+    return
+  }
+
+  expect diagram.time_at(0) == Nanos { count }
+}
+
+test "time increases to the right in any diagram that's accepted" {
+  (first, width) = (each(0..12), each(2..5))
+  sim.allow_panics(1)
+  diagram = tasks.isolated(
+    () => parse<Hour>("1 | {first}\nx | {"-".repeat(width)}")
+  ) catch tasks.StopReport(_) {
+    expect first + width > 12
+    return
+  }
+
+  for column in 0..width {
+    expect diagram.time_at(column) == Hour { number: first + column }
+  }
 }
