@@ -87,7 +87,7 @@ For any other, such as beats or nanoseconds, give your own type the trait `Time`
 A comparison ignores the order of lanes and of items. A lane that you leave out counts as empty, unless it's named in `inputs`, which is optional. To draw or compare, the legend's values have to be printable (`Shown`).
 
 ## What's proved
-These are proved for the five types of time, with a legend of texts. Values of other types go through the same code. A `Time` of your own has to keep the rules in the trait's comments, and nothing checks that it does. The proofs are about calls that return, so they don't rule out a panic.
+These are proved for the five types of time, with a legend of texts. Values of other types go through the same code. The proofs are about calls that return, so they don't rule out a panic.
 
 | Proved | Where the proof stops, and tests take over |
 |-|-|
@@ -100,6 +100,6 @@ These are proved for the five types of time, with a legend of texts. Values of o
 
 The claims are on `parse`, `draw` and `check` in timeline.stet, and in proved.stet. Their terms are defined in src/ruler_meaning.stet, src/row_meaning.stet, src/drawable.stet and src/sameness.stet.
 
-**Checked on every call:** `draw` reads its own drawing back, and panics if that isn't the data that it was given, in order of time.
+**Checked on every call:** `draw` reads its own drawing back, and panics if that isn't the data that it was given, in order of time. With a `Time` of your own, a call panics if it meets a time that `to_ticks` and `from_ticks` don't carry there and back exactly. That a later time has more ticks is up to you, and nothing checks it.
 
 **Only tested:** the right-hand column above, what a ParseError says, and that `draw` never has to panic. The tests generate rulers in all five types of time, and read rows and draw generated data beneath them. They check verdicts against a plain model, draw every pair of kinds of item, read every row of up to five columns, and run diagrams of about a megabyte.

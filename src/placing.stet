@@ -160,7 +160,7 @@ fn Ruler.column_of(self, at: T) -> Size fails DrawProblem<T> {
 
   claim if fails problem { identical(problem.time(), some(at)) }
 
-  place = @scale.locate(at.to_ticks())
+  place = @scale.locate(ticks_of(at))
   match place {
     :on(column) => column
     :before_start | :after_end => fail :off_ruler(at)

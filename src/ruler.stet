@@ -72,7 +72,7 @@ fn read_signs<T: Time>(line: Line) -> List<Sign> fails ParseError {
     } else if char != ' ' and (cell == 0 or ends_label(line.cells[cell - 1])) {
       at = read_label_at<T>(line.cells, cell, previous)
         else fail line.error(cell, :bad_label(label_text(line.cells[cell..])))
-      signs[cell] = :label(at.to_ticks())
+      signs[cell] = :label(ticks_of(at))
       previous = at
     }
   }
@@ -147,5 +147,3 @@ fn Ruler.time_at(self, column: Int) -> T? {
 
   time_of<T>(try @scale.tick_at(column))
 }
-
-fn time_of<T: Time>(tick: i128) -> T? { T.from_ticks(try Int.of(tick)) }

@@ -5,7 +5,7 @@ import time
 import ./labels { micros_per_day }
 
 // A type of time. Int, Duration, Moment, time.Date and time.TimeOfDay have it, and you can give it
-// to a type of your own.
+// to a type of your own. The package panics if `to_ticks` and `from_ticks` don't undo each other.
 pub trait Time: Plain + Equal {
   // Counts the type's smallest unit from some fixed time. A later time has a larger count.
   to_ticks(self) -> Int uses nothing
@@ -21,6 +21,26 @@ pub trait Time: Plain + Equal {
 
   // Writes the time for a message.
   label(self) -> Text uses nothing
+}
+
+// The package works in ticks, so a caller's type that rounded or wrapped them would get wrong
+// answers. Every time becomes ticks here when it first arrives, and all ticks go back in `time_of`.
+fn ticks_of<T: Time>(at: T) -> Int {
+  ticks = at.to_ticks()
+  if T.from_ticks(ticks) != at {
+    panic("`from_ticks` has to undo `to_ticks`, but doesn't for {at.label()}")
+  }
+
+  ticks
+}
+
+fn time_of<T: Time>(tick: i128) -> T? {
+  at = try T.from_ticks(try Int.of(tick))
+  if at.to_ticks() != tick {
+    panic("`to_ticks` has to undo `from_ticks`, but doesn't for {tick}")
+  }
+
+  at
 }
 
 // Labels and steps are whole numbers, such as clock cycles.

@@ -70,17 +70,16 @@ test "a label that's accepted is the time of its column" (error: Error) {
   expect diagram.time_at(0) == Nanos { count }
 }
 
-test "time increases to the right in any diagram that's accepted" {
+test "a column is never given a time that has wrapped around" {
   (first, width) = (each(0..12), each(2..5))
   sim.allow_panics(1)
-  diagram = tasks.isolated(
-    () => parse<Hour>("1 | {first}\nx | {"-".repeat(width)}")
-  ) catch tasks.StopReport(_) {
+  hours = tasks.isolated(() => {
+    diagram = parse<Hour>("1 | {first}\nx | {"-".repeat(width)}")
+    List.filled_by(width, column => diagram.time_at(column)?.number)
+  }) catch tasks.StopReport(_) {
     expect first + width > 12
     return
   }
 
-  for column in 0..width {
-    expect diagram.time_at(column) == Hour { number: first + column }
-  }
+  for column in 0..width { expect hours[column] == first + column }
 }
