@@ -94,7 +94,7 @@ These are proved for the five types of time, with a legend of texts. Values of o
 | Time increases from each column to any column on its right, across breaks too. | |
 | Every label is the time of its column, and the other columns count on from it by one step. The step is the one in the margin, or else the one that two labels with no break between them show. A short label is read in the light of the one just before it. Once its line has been cut into columns, a ruler by itself is accepted exactly when its labels can be read and agree with such a step. | Turning the text of one label or step into a time, that a good line isn't refused for its characters, and how far past its last label the ruler reaches. |
 | Marks in the same column of the screen have the same time in every lane, which is the time that the ruler has there. | Widths on the screen are taken from the `unicode` package. |
-| If a diagram is accepted, each lane has just the events, intervals and held values that its rows show. Nothing is ignored, apart from comments. | Building the legend, reading a name and a letter from a margin, putting items in order of time, finding a lane by `lane(name)`, and that a good diagram with lanes is accepted. |
+| If a diagram is accepted, each lane has just the events, intervals and held values that its rows show. No line or mark is ignored, unless it's in a comment. | Building the legend, reading a name and a letter from a margin, putting items in order of time, finding a lane by `lane(name)`, and that a good diagram with lanes is accepted. |
 | `draw` fails exactly when a time has no column, a value has no letter, an item has no length, or a lane's name is bad or repeated. Its `times()` are all of the data's times that have no column, and no others. | Which names are bad, the order of `times()`, and what each obstacle says. |
 | `check` passes exactly when both sides can be drawn, and each lane has the same items on both, as many times each, apart from inputs that were left out. `assert_matches` only returns if that's so. | That a diagram's own lanes can be drawn, which a NaN prevents. That `assert_matches` returns on a match, and what it prints. The picture, including all that `compare` returns. |
 
