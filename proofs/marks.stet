@@ -156,6 +156,25 @@ proof fn none_is_lost<T: Time, V: Equal + Copy + Owned>(
         and identical(items[i].end, a.end)
     }
 
+    // Without these two, the intervals take a long search.
+    other = others.first_where(each => each.name == lane.name) else Lane<T, V> { name: "" }
+    prove every j, each in found {
+      if each.kind is :interval {
+        j < other.intervals.size
+          and identical(each.value, other.intervals[j].value)
+          and identical(each.start, other.intervals[j].start)
+          and identical(each.end, other.intervals[j].end)
+      }
+    }
+
+    prove every i, a in lane.intervals {
+      any b in other.intervals {
+        a.value == b.value and same_bound(a.start, b.start) and same_bound(a.end, b.end)
+      }
+    } by {
+      prove any each in found { same_item(each, items[i]) }
+    }
+
     prove every i, a in lane.events {
       identical(items[lane.intervals.size + i], Item {
         kind: :event,
