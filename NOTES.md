@@ -1,12 +1,7 @@
 # Notes
 
 ## Open questions
-SPEC.md is a brief, so these were decided here. The owner may want them otherwise.
-- **Does each stretch between breaks have its own scale?** No, a ruler has one step throughout. Otherwise a mistyped label after a break would pass as a change of scale.
-- **Is an "open" interval one that leaves out its end, or one that has no end?** Both can be drawn.
-- **What if data can't be drawn for a reason other than its times?** Drawing fails and names it, as it does for a time between columns. That covers a value with no letter, a lane name that wouldn't read back, and an interval or held value that doesn't end after it starts.
-- **Should a `#` that touches a mark or a name be refused?** It begins a comment, so `a--##--b` silently loses its `b`, and a lane named `#1` is skipped. The alternative is to ask for a space on each side of a comment's `#`, which would refuse `a--b# note`.
-- **Should a whole number with a leading zero be refused as a label?** It's accepted, so that `00   05` works. But then `1 | 0123456789`, meant as a digit for each column, is silently read as the one label 123456789.
+None.
 
 ## Rules that must always hold
 1. Marks in the same column have the same time, whichever lane they're in.
@@ -17,6 +12,9 @@ SPEC.md is a brief, so these were decided here. The owner may want them otherwis
 6. A comparison passes only if my results are just what the diagram shows.
 
 ## Other rules
+- A ruler has one step throughout, so that a mistyped label after a break can't pass as a change of scale.
+- An "open" interval is one that leaves out its end, or one that has no end. Both can be drawn.
+- Drawing fails and names every obstacle, and not just a time that has no column. The others are a value with no letter, a lane name that's repeated or wouldn't read back, and an interval or held value that doesn't end after it starts.
 - Items that start together are read in the order of their rows, and drawn so as to keep that order.
 - Each letter in a `=` row is a held value of its own, so `aa-` is two of them and doesn't match `a=-`. They're never merged, since they wouldn't read back exactly.
 - Held values may overlap within a lane, on different rows, so that a faulty result can still be drawn.
