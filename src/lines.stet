@@ -101,7 +101,18 @@ fn text_of(cells: [Char]) -> Text {
   text
 }
 
-spec fn content_of(line: Str) -> [u8] { line.cut('#').0.trim_end() }
+// All of the line up to its comment, if it has one.
+spec fn content_of(line: Str) -> [u8] {
+  comment = range_list(0, line.size).find_where(at => stands_alone(line, at))
+  line[..comment else line.size].trim_end()
+}
+
+// There's a `#` here, with white space or the edge of the line on each side.
+spec fn stands_alone(line: Str, at: Int) -> Bool {
+  line.get(at) == '#'
+    and (if line[..at].char_list().last() is some(left) { left.is_space() })
+    and (if line[at + 1..].char_list().first() is some(right) { right.is_space() })
+}
 
 // Each cell is one column wide, so cell 0 is just right of the separator on the screen, and so on.
 spec fn Line.is_cut_from(self, content: Str) -> Bool {

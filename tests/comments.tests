@@ -1,6 +1,7 @@
 // A `#` begins a comment if it stands alone, and is refused anywhere else outside one.
 import timeline { ParseError }
-import ./helpers { event, parse }
+import unicode
+import ./helpers { chars_where, event, parse, refusal }
 
 test "a `#` that touches a mark is refused" {
   expect parse("1 | 0\nx | a--##--b") fails ParseError { line: 2, column: 8, .. }
@@ -28,4 +29,52 @@ test "a `#` that stands alone begins a comment, which may have others" {
 test "a `#` that stands alone among marks begins a comment too" {
   diagram = parse("# see #12\n1 | 0  # ms\nx | a  #  b\n#   ^\n#")
   expect diagram.lane("x").events == [event(0, :amber)]
+}
+
+const lines: List<Text> = [
+  "1          | 0    5  ~ 20",
+  "",
+  " 会議 [a]  | [--)  b ~~c",
+  "light  two = a=b-  a=~~=>",
+]
+
+fn with_line(index: Int, line: Str) -> Text {
+  (lines[..index] + [line] + lines[index + 1..]).join("\n")
+}
+
+test "wherever a `#` is put, it's refused just there, or it stands alone and ends its line" {
+  expect parse(lines.join("\n")) succeeds
+  for index, line in lines {
+    for at in 0..=line.size {
+      before = line.slice(0, at) else continue
+      text = with_line(index, "{before}#{line[at..]}")
+      if " {before}".ends_with(" ") and "{line[at..]} ".starts_with(" ") {
+        shorter = with_line(index, before)
+        expect refusal(text) == refusal(shorter)
+        if refusal(text) == "accepted" { expect parse(text).lanes == parse(shorter).lanes }
+      } else {
+        expect refused_at(text) == (index + 1, unicode.display_width(before) + 1)
+      }
+    }
+  }
+}
+
+fn refused_at(text: Str) -> (Int, Int)? {
+  _ = parse(text) catch ParseError(error) { return (error.line, error.column) }
+  none
+}
+
+// U+3000 is the last of Unicode's spaces.
+test "any white space sets a `#` apart, and no other character does" {
+  for char in chars_where(char => char <= '\u{3100}' or unicode.is_default_ignorable(char)) {
+    if char.is_space() {
+      expect parse("1 | 0\nx | a #{char}\n").lane("x").events == [event(0, :amber)]
+
+      // Some spaces can't be in a row, but that's no fault of the `#`.
+      expect refusal("1 | 0\nx | a{char}# b") == refusal("1 | 0\nx | a{char}")
+    } else if char != '#' {
+      expect refused_at("1 | 0\nx | a #{char}b") == (2, 7)
+      expect refused_at("1 | 0\nx | a{char}# b") == (2, unicode.display_width("x | a{char}") + 1)
+    }
+  }
 }

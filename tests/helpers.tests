@@ -21,3 +21,11 @@ pub fn interval(start: Bound<Int>, end: Bound<Int>, value: Color) -> Interval<In
 pub fn hold(from: Int, until: Int?, value: Color) -> Hold<Int, Color> {
   Hold { from, until, value }
 }
+
+// Searches all of Unicode.
+pub fn chars_where(is_wanted: fn(Char) -> Bool) -> List<Char> {
+  List
+    .filled_by(0x11_0000, code => u32(code))
+    .filter_map(code => Char.of(code))
+    .filter(char => is_wanted(char))
+}

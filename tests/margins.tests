@@ -1,23 +1,20 @@
 // A margin means what it looks like, whichever spaces it's padded with.
 import timeline { Lane }
 import unicode
-import ./helpers { Color, event, parse, refusal }
+import ./helpers { Color, chars_where, event, parse, refusal }
 
 test "a row that's padded with full-width spaces continues its lane" {
   expect parse("1    | 0\n会議 | a-\n\u{3000}\u{3000} | -b").lanes
     == [Lane { name: "会議", events: [event(0, :amber), event(1, :blue)] }]
 }
 
-fn chars_where(is_wanted: fn(Char) -> Bool) -> List<Char> {
-  List
-    .filled_by(0x11_0000, code => u32(code))
-    .filter_map(code => Char.of(code))
-    .filter(char => is_wanted(char) and not char.is_unsafe_to_print())
+fn safe_where(is_wanted: fn(Char) -> Bool) -> List<Char> {
+  chars_where(char => is_wanted(char) and not char.is_unsafe_to_print())
 }
 
 // Unicode's spaces, and the three that have no width.
 fn spaces() -> List<Char> {
-  chars_where(char => char.is_space()) + "\u{200b}\u{2060}\u{feff}".char_list()
+  safe_where(char => char.is_space()) + "\u{200b}\u{2060}\u{feff}".char_list()
 }
 
 // Lines up rows under a ruler. Each `_` in a margin stands for `pad`.
@@ -38,7 +35,7 @@ test "any space pads a margin as an ordinary one does" {
 }
 
 test "a margin that shows nothing never starts a lane" {
-  for unseen in spaces() + chars_where(unicode.is_default_ignorable) {
+  for unseen in spaces() + safe_where(unicode.is_default_ignorable) {
     lanes = parse("1    | 0\nx    | a\n{unicode.pad_end("{unseen}", 5)}| -b").lanes
     expect lanes == [Lane { name: "x", events: [event(0, :amber), event(1, :blue)] }]
   }
@@ -46,7 +43,7 @@ test "a margin that shows nothing never starts a lane" {
 
 test "a name that shows nothing, or has a space at one end, can't be drawn" {
   names = spaces().flat_map(space => ["{space}", "{space}x", "x{space}", "x{space}[a]"].list())
-    + chars_where(unicode.is_default_ignorable).map(unseen => "{unseen}")
+    + safe_where(unicode.is_default_ignorable).map(unseen => "{unseen}")
   diagram = parse("1 | 0")
   for name in names {
     expect diagram.compare([Lane<Int, Color> { name }]).contains("its name wouldn't read back")
