@@ -8,7 +8,7 @@ None.
 2. Time always increases to the right, across breaks too.
 3. Every label is the time of its column. A ruler whose labels contradict its scale is refused.
 4. What I draw reads back exactly, or I'm told every time that has no column. Nothing is rounded.
-5. No mark that I drew is ignored or guessed at. It's in the data, or the diagram is refused.
+5. No mark that I drew is ignored or guessed at. It's in the data, or in a comment whose `#` stands alone, or the diagram is refused.
 6. A comparison passes only if my results are just what the diagram shows.
 
 ## Other rules
@@ -20,6 +20,7 @@ None.
 - Held values may overlap within a lane, on different rows, so that a faulty result can still be drawn.
 - A row of held values that stops without `-` or `>` is refused, since it could mean either.
 - A name can be used for only one lane. It can't be empty or invisible, have `|`, `=`, `#` or a control character, begin or end with a space, or end with a word such as `[a]`.
+- The white space beside a comment's `#` can be any of Unicode's, such as a tab or a full-width space, but not a space with no width. A `#` that's refused is reported ahead of anything else on its line, and a tab before it adds nothing to its column.
 - Any Unicode space pads a margin, such as a full-width or no-break one. A margin that shows nothing continues the lane above.
 - A space in a row is the same as a dash, except that a held value carries on through spaces in a break, and that only spaces can come before a `<` or after a `>`. A `~` is only allowed in a column that has no time.
 - The columns under a label's own characters count as usual, so a break can't begin until after them.

@@ -48,7 +48,9 @@ room     | [s)[r)------~~-[r)-
 demo/main.stet is a whole program, and demo/expected.txt is what it prints.
 
 ## The notation
-Each line has a margin, a separator and one character for each column. The separators have to line up. `#` begins a comment, even in the middle of a row. Tabs are refused, and so are wide characters outside the margin.
+Each line has a margin, a separator and one character for each column. The separators have to line up. Tabs are refused, and so are wide characters outside the margin.
+
+**A comment** begins with a `#` that has white space, or the edge of the line, on each side. Any other `#` outside a comment is refused, so it can't be a letter or part of a name. But a `#` that stands alone among marks does begin a comment, so `a  #  b` has no `b`.
 
 **The ruler** is the first line. A label gives its time to the column of its first character, and each column is one step after the last. Write the step in the margin, or leave it out if two labels show it. A `~` begins a break, and the columns from there to the next label have no time. The step is the same after a break. The ruler reaches as far right as the longest line, not counting a `>` at its end.
 
@@ -94,7 +96,7 @@ These are proved for the five types of time, with a legend of texts. Values of o
 | Time increases from each column to any column on its right, across breaks too. | |
 | Every label is the time of its column, and the other columns count on from it by one step. The step is the one in the margin, or else the one that two labels with no break between them show. A short label is read in the light of the one just before it. Once its line has been cut into columns, a ruler by itself is accepted exactly when its labels can be read and agree with such a step. | Turning the text of one label or step into a time, that a good line isn't refused for its characters, and how far past its last label the ruler reaches. |
 | Marks in the same column of the screen have the same time in every lane, which is the time that the ruler has there. | Widths on the screen are taken from the `unicode` package. |
-| If a diagram is accepted, each lane has just the events, intervals and held values that its rows show. No line or mark is ignored, unless it's in a comment. | Building the legend, reading a name and a letter from a margin, putting items in order of time, finding a lane by `lane(name)`, and that a good diagram with lanes is accepted. |
+| If a diagram is accepted, each lane has just the events, intervals and held values that its rows show. No line or mark is ignored, unless it's in a comment whose `#` stands alone. | Building the legend, reading a name and a letter from a margin, putting items in order of time, finding a lane by `lane(name)`, and that a good diagram with lanes is accepted. |
 | `draw` fails exactly when a time has no column, a value has no letter, an item has no length, or a lane's name is bad or repeated. Its `times()` are all of the data's times that have no column, and no others. | Which names are bad, the order of `times()`, and what each obstacle says. |
 | `check` passes exactly when both sides can be drawn, and each lane has the same items on both, as many times each, apart from inputs that were left out. `assert_matches` only returns if that's so. | That a diagram's own lanes can be drawn, which a NaN prevents. That `assert_matches` returns on a match, and what it prints. The picture, including all that `compare` returns. |
 

@@ -30,12 +30,35 @@ fn read_lines(text: Str) -> List<Line> fails ParseError {
 
   var lines = List<Line>()
   for index, whole in text.lines() {
-    content = whole.cut('#').0.trim_end()
+    content = read_content(index + 1, whole)
     if not content.is_empty() { lines.push(read_line(index + 1, content)) }
   }
 
   lines
 }
+
+// Removes the comment. A `#` that touches anything is refused, since it was most likely meant as a
+// mark or as part of a name, and a comment would hide the rest of the line.
+fn read_content(number: Int, line: Str) -> Str fails ParseError {
+  claim succeeds == not content_of(line).has('#')
+  claim if succeeds { result == content_of(line) }
+
+  (before, some(after)) = line.cut('#') else return line.trim_end()
+  prove line[..before.size] == before and line[before.size + 1..] == after
+  prove every at in 0..before.size { not stands_alone(line, at) }
+  prove stands_alone(line, before.size)
+    == (is_gap(before.char_list().last()) and is_gap(after.char_list().first()))
+  if not is_gap(before.char_list().last()) or not is_gap(after.char_list().first()) {
+    column = unicode.display_width(before) + 1
+    fail ParseError { line: number, column, problem: :stray_hash }
+  }
+
+  prove range_list(0, line.size)[before.size] == before.size
+  before.trim_end()
+}
+
+// `neighbor` is none at the edge of the line.
+fn is_gap(neighbor: Char?) -> Bool { neighbor.map(char => char.is_space()) else true }
 
 // A tab or a wide character is refused, since marks that look lined up would then be in different
 // columns. A margin may have wide characters, because only its width matters.

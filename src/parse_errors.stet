@@ -7,6 +7,7 @@ pub data ParseError { line: Int, column: Int, problem: ParseProblem }
 pub type ParseProblem =
   | no_ruler
   | no_separator
+  | stray_hash
   | not_one_column(Char)
   | bad_label(Text)
   | bad_step(Text)
@@ -35,6 +36,7 @@ ParseProblem is Shown {
     match self {
       :no_ruler => "a diagram has to begin with a ruler, such as `5 | 0   20`"
       :no_separator => "this line needs a `|` or a `=` after its name"
+      :stray_hash => "a comment's `#` needs a space on each side, and `#` has no other meaning"
       :not_one_column(char) => "U+{Int(char).hex(4).upper_ascii()} isn't one column wide"
       :bad_label(label) => "can't read `{label}` as an exact time"
       :bad_step(step) => "can't read `{step}` as an exact step that's more than zero"

@@ -4,7 +4,8 @@ import unicode
 import ./helpers { chars_where, event, parse, refusal }
 
 test "a `#` that touches a mark is refused" {
-  expect parse("1 | 0\nx | a--##--b") fails ParseError { line: 2, column: 8, .. }
+  expect refusal("1 | 0\nx | a--##--b")
+    == "line 2, column 8: a comment's `#` needs a space on each side, and `#` has no other meaning"
   expect parse("1 | 0\nx | a--b# note") fails ParseError { line: 2, column: 9, .. }
   expect parse("1 | 0\nx | a--b #note") fails ParseError { line: 2, column: 10, .. }
   expect parse("1    | 0\n会議 | a#") fails ParseError { line: 2, column: 9, .. }
@@ -53,14 +54,14 @@ test "wherever a `#` is put, it's refused just there, or it stands alone and end
         expect refusal(text) == refusal(shorter)
         if refusal(text) == "accepted" { expect parse(text).lanes == parse(shorter).lanes }
       } else {
-        expect refused_at(text) == (index + 1, unicode.display_width(before) + 1)
+        expect stray_hash_in(text) == (index + 1, unicode.display_width(before) + 1)
       }
     }
   }
 }
 
-fn refused_at(text: Str) -> (Int, Int)? {
-  _ = parse(text) catch ParseError(error) { return (error.line, error.column) }
+fn stray_hash_in(text: Str) -> (Int, Int)? {
+  _ = parse(text) catch ParseError { line, column, problem: :stray_hash } { return (line, column) }
   none
 }
 
@@ -73,8 +74,8 @@ test "any white space sets a `#` apart, and no other character does" {
       // Some spaces can't be in a row, but that's no fault of the `#`.
       expect refusal("1 | 0\nx | a{char}# b") == refusal("1 | 0\nx | a{char}")
     } else if char != '#' {
-      expect refused_at("1 | 0\nx | a #{char}b") == (2, 7)
-      expect refused_at("1 | 0\nx | a{char}# b") == (2, unicode.display_width("x | a{char}") + 1)
+      expect stray_hash_in("1 | 0\nx | a #{char}b") == (2, 7)
+      expect stray_hash_in("1 | 0\nx | a{char}# b") == (2, unicode.display_width("x | a{char}") + 1)
     }
   }
 }
