@@ -62,7 +62,9 @@ Each line has a margin, a separator and one character for each column. The separ
 | `time.Date` | `2027-03-01` | `1d`, `2w` |
 | `Moment`, in UTC | `2027-03-01T09:30`, `2027-03-01`, or `09:30` on the date of the label before | `15m`, `1d` |
 
-For any other, such as beats or nanoseconds, give your own type the trait `Time`, as tests/own_time.tests does.
+An `Int` label can't have a leading zero, as `05`, `-05` and `0123456789` do. But a run of digits is never a digit for each column, so `123456789` is one label, for one column.
+
+For any other type, such as beats or nanoseconds, give your own type the trait `Time`, as tests/own_time.tests does.
 
 **A lane** has its name in the margin. A row with no name continues the lane above, which is how to draw things that overlap. Its letters come from your legend, and may be digits or symbols too.
 

@@ -10,6 +10,7 @@ pub type ParseProblem =
   | stray_hash
   | not_one_column(Char)
   | bad_label(Text)
+  | leading_zero(Text)
   | bad_step(Text)
   | missing_step
   | uneven_step
@@ -39,6 +40,7 @@ ParseProblem is Shown {
       :stray_hash => "a comment's `#` needs a space on each side, and `#` has no other meaning"
       :not_one_column(char) => "U+{Int(char).hex(4).upper_ascii()} isn't one column wide"
       :bad_label(label) => "can't read `{label}` as an exact time"
+      :leading_zero(label) => "`{label}` has a leading zero. A label is one number, for one column"
       :bad_step(step) => "can't read `{step}` as an exact step that's more than zero"
       :missing_step => "the ruler needs a step before its `|`, or two labels with no break between"
       :uneven_step => "the time since the last label doesn't divide evenly among the columns"

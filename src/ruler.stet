@@ -70,8 +70,11 @@ fn read_signs<T: Time>(line: Line) -> List<Sign> fails ParseError {
       if previous is none { fail line.error(cell, :stray_break) }
       signs[cell] = :skip
     } else if char != ' ' and (cell == 0 or ends_label(line.cells[cell - 1])) {
-      at = read_label_at<T>(line.cells, cell, previous)
-        else fail line.error(cell, :bad_label(label_text(line.cells[cell..])))
+      at = read_label_at<T>(line.cells, cell, previous) else {
+        label = label_text(line.cells[cell..])
+        fail line.error(cell, T.problem_with_label(label) else :bad_label(label))
+      }
+
       signs[cell] = :label(ticks_of(at))
       previous = at
     }
@@ -83,9 +86,14 @@ fn read_signs<T: Time>(line: Line) -> List<Sign> fails ParseError {
 
 fn read_label_at<T: Time>(cells: [Char], cell: Int, previous: T?) -> T? {
   require 0 <= cell < cells.size
-  claim identical(result, T.read_label(label_text(cells[cell..]), previous))
+  claim if T.problem_with_label(label_text(cells[cell..])) is none {
+    identical(result, T.read_label(label_text(cells[cell..]), previous))
+  } else {
+    result is none
+  }
 
-  T.read_label(label_text(cells[cell..]), previous)
+  label = label_text(cells[cell..])
+  if T.problem_with_label(label) is none { T.read_label(label, previous) } else { none }
 }
 
 fn label_text(rest: [Char]) -> Text {

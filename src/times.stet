@@ -16,6 +16,9 @@ pub trait Time: Plain + Equal {
   // Reads a ruler's label. It may leave out what it shares with the label before it.
   read_label(label: Str, previous: Self?) -> Self? uses nothing
 
+  // Refuses a label before it's read, if it was most likely meant as something else.
+  problem_with_label(_label: Str) -> ParseProblem? uses nothing { none }
+
   // Reads a ruler's step, as a number of ticks.
   read_step(step: Str) -> Int? uses nothing
 
@@ -50,6 +53,16 @@ Int is Time {
   fn read_label(label: Str, _previous: Int?) -> Int? { label.to_int() }
   fn read_step(step: Str) -> Int? { step.to_int() }
   fn label(self) -> Text { "{self}" }
+
+  // Otherwise 0123456789, meant as a digit for each column, would be read as one number.
+  fn problem_with_label(label: Str) -> ParseProblem? {
+    digits = label.strip_prefix("-") else label.trim_prefix("+")
+    if digits.size >= 2 and digits[0] == '0' and digits.bytes.all(byte => byte.is_digit()) {
+      :leading_zero(label)
+    } else {
+      none
+    }
+  }
 }
 
 // Labels and steps are lengths such as 0, 250ms or 1h30m.

@@ -1,10 +1,11 @@
 // An Int label can't have a leading zero. Steps, and the labels of other types, can.
 import time { TimeOfDay }
-import timeline { Legend, ParseError }
+import timeline { Legend, ParseError, Time }
 import ./helpers { parse, refusal }
 
 test "a digit for each column isn't read as one label" {
-  expect parse("1 | 0123456789\nx | --a----b--") fails ParseError { line: 1, column: 5, .. }
+  expect refusal("1 | 0123456789\nx | --a----b--")
+    == "line 1, column 5: `0123456789` has a leading zero. A label is one number, for one column"
   expect parse(each("1 | 00   05", "1 | -05")) fails ParseError { line: 1, column: 5, .. }
   expect parse("1 | 0    05") fails ParseError { line: 1, column: 10, .. }
 }
@@ -18,6 +19,32 @@ test "a step, or a label of another type, can begin with a zero" {
   expect parse("05 | 0\nx  | --").time_at(1) == 5
   expect timeline.parse<TimeOfDay, Int>("10m | 09:00 10:00", Legend([])) succeeds
   expect timeline.parse<Duration, Int>("1m | 05m", Legend([])).time_at(0) == 5m
+}
+
+// A caller's own type, which borrows Int's way of reading.
+data Cycle { count: Int }
+
+Cycle is Time {
+  fn to_ticks(self) -> Int { @count }
+  fn from_ticks(ticks: Int) -> Cycle? { Cycle { count: ticks } }
+  fn read_step(step: Str) -> Int? { Int.read_step(step) }
+  fn label(self) -> Text { "{@count}" }
+  fn read_label(label: Str, _previous: Cycle?) -> Cycle? {
+    Cycle { count: try Int.read_label(label, none) }
+  }
+}
+
+test "a label of the caller's own type can begin with a zero" {
+  expect timeline.parse<Cycle, Int>("1 | 05", Legend([])).time_at(0) == Cycle { count: 5 }
+}
+
+test "the zero isn't blamed for a label that's wrong in another way" {
+  label = each("09:30", "0.5", "05m", "0x10", "-+05")
+  expect refusal("1 | {label}") == "line 1, column 5: can't read `{label}` as an exact time"
+  expect timeline.parse<Duration, Int>("1m | {each("00", "05")}", Legend([])) fails ParseError {
+    problem: :bad_label(_),
+    ..,
+  }
 }
 
 // The number that's written like this, but for a sign that it doesn't need.
@@ -53,5 +80,7 @@ test "a label is accepted just when it's a number as that's written" {
 }
 
 test "a digit for each column is refused, however wide the ruler is" {
-  check_label(each("", "+", "-") + "0123456789".repeat(8)[..each(2..=80)])
+  label = each("", "+", "-") + "0123456789".repeat(8)[..each(2..=80)]
+  check_label(label)
+  expect refusal("1 | {label}").contains("`{label}` has a leading zero")
 }
