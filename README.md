@@ -81,7 +81,7 @@ For any other type, such as beats or nanoseconds, give your own type the trait `
 | Call | What it does |
 |-|-|
 | `parse<T, V>(text, legend)` | Returns a Diagram, or fails with a ParseError that has a line and a column. The text may be just a ruler |
-| `diagram.lanes`, `diagram.lane(name)` | Each Lane has a `name`, and `events`, `intervals` and `holds` in order of time |
+| `diagram.lanes`, `diagram.lane(name)` | Each Lane has a `name`, and `events`, `intervals` and `holds` in order of time. `lane` fails with NoSuchLane unless one has exactly that name |
 | `diagram.time_at(column)` | The time of a column, counted from 0 at the first label |
 | `diagram.draw(lanes)` | Draws other data under the same ruler. If it can't do that exactly, it fails with a DrawError, whose `times()` are those between columns, in a break or off the ruler |
 | `diagram.compare(actual, inputs)` | Returns a picture like the one above. Whatever can't be drawn is listed below it |
@@ -98,11 +98,12 @@ These are proved for the five types of time, with a legend of texts. Values of o
 | Time increases from each column to any column on its right, across breaks too. | |
 | Every label is the time of its column, and the other columns count on from it by one step. The step is the one in the margin, or else the one that two labels with no break between them show. A short label is read in the light of the one just before it. Once its line has been cut into columns, a ruler by itself is accepted exactly when its labels can be read and agree with such a step. | Turning the text of one label or step into a time, that a good line isn't refused for its characters, and how far past its last label the ruler reaches. |
 | Marks in the same column of the screen have the same time in every lane, which is the time that the ruler has there. | Widths on the screen are taken from the `unicode` package. |
-| If a diagram is accepted, each lane has just the events, intervals and held values that its rows show. No line or mark is ignored, unless it's in a comment whose `#` stands alone. | Building the legend, reading a name and a letter from a margin, putting items in order of time, finding a lane by `lane(name)`, and that a good diagram with lanes is accepted. |
+| If a diagram is accepted, each lane has just the events, intervals and held values that its rows show. No line or mark is ignored, unless it's in a comment whose `#` stands alone. | Building the legend, reading a name and a letter from a margin, putting items in order of time, and that a good diagram with lanes is accepted. |
+| `lane(name)` returns the diagram's lane that has exactly that name. It fails only if there's none, and then gives the name. | |
 | `draw` fails exactly when a time has no column, a value has no letter, an item has no length, or a lane's name is bad or repeated. Its `times()` are all of the data's times that have no column, and no others. | Which names are bad, the order of `times()`, and what each obstacle says. |
 | `check` passes exactly when both sides can be drawn, and each lane has the same items on both, as many times each, apart from inputs that were left out. `assert_matches` only returns if that's so. | That a diagram's own lanes can be drawn, which a NaN prevents. That `assert_matches` returns on a match, and what it prints. The picture, including all that `compare` returns. |
 
-The claims are on `parse`, `draw` and `check` in timeline.stet, and in proved.stet. Their terms are defined in src/ruler_meaning.stet, src/row_meaning.stet, src/drawable.stet and src/sameness.stet.
+The claims are on `parse`, `lane`, `draw` and `check` in timeline.stet, and in proved.stet. Their terms are defined in src/ruler_meaning.stet, src/row_meaning.stet, src/drawable.stet and src/sameness.stet.
 
 **Checked on every call:** `draw` reads its own drawing back, and panics if that isn't the data that it was given, in order of time. With a `Time` of your own, a call panics if it meets a time that `to_ticks` and `from_ticks` don't carry there and back exactly. That a later time has more ticks is up to you, and nothing checks it.
 

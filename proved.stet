@@ -25,6 +25,7 @@ fn keeps_laws<T: Time + Ordered>(sample: Sample<T>) -> Bool {
     and ticks_are_exact(sample.at, sample.ticks)
     and is_named(sample.diagram, sample.lanes, sample.at)
     and is_read<T>(sample.text, sample.legend)
+    and has_lane(sample.diagram, sample.text)
     and passes(sample.diagram, sample.lanes)
 }
 
@@ -64,6 +65,12 @@ fn is_named<T: Time>(diagram: Diagram<T, Text>, lanes: [Lane<T, Text>], at: T) -
 // The claims are on `parse`.
 fn is_read<T: Time>(text: Str, legend: Legend<Text>) -> Bool {
   _ = timeline.parse<T, Text>(text, legend) catch _ { return false }
+  true
+}
+
+// The claims are on `lane`.
+fn has_lane<T: Time>(diagram: Diagram<T, Text>, name: Str) -> Bool {
+  _ = diagram.lane(name) catch _ { return false }
   true
 }
 

@@ -59,7 +59,16 @@ pub fn parse<T: Time, V: Equal + Copy + Owned>(text: Str, legend: Legend<V>) -> 
   Diagram { ruler, legend, lanes }
 }
 
+// Returns the lane that has exactly this name.
 pub fn Diagram.lane(self, name: Str) -> read Lane<T, V> fails NoSuchLane {
+  claim if succeeds {
+    result.name == name and any lane in @lanes { identical(lane, result) }
+  }
+
+  claim if fails error {
+    error.name == name and every lane in @lanes { lane.name != name }
+  }
+
   @lanes.first_where(lane => lane.name == name) else fail NoSuchLane { name }
 }
 
