@@ -21,6 +21,7 @@ None.
 - A row of held values that stops without `-` or `>` is refused, since it could mean either.
 - A name can be used for only one lane. It can't be empty or invisible, have `|`, `=`, `#` or a control character, begin or end with a space, or end with a word such as `[a]`.
 - The white space beside a comment's `#` can be any of Unicode's, such as a tab or a full-width space, but not a space with no width. A `#` that's refused is reported ahead of anything else on its line, and a tab before it adds nothing to its column.
+- An invisible, private-use or unassigned character doesn't count as one column wide, and nor does any space but the ordinary one. So it can't be a letter.
 - Any Unicode space pads a margin, such as a full-width or no-break one. A margin that shows nothing continues the lane above.
 - A space in a row is the same as a dash, except that a held value carries on through spaces in a break, and that only spaces can come before a `<` or after a `>`. A `~` is only allowed in a column that has no time.
 - The columns under a label's own characters count as usual, so a break can't begin until after them.

@@ -66,7 +66,7 @@ An `Int` label can't have a leading zero, as `05`, `-05` and `0123456789` do. Bu
 
 For any other type, such as beats or nanoseconds, give your own type the trait `Time`, as tests/own_time.tests does.
 
-**A lane** has its name in the margin. A row with no name continues the lane above, which is how to draw things that overlap. Its letters come from your legend, and may be digits or symbols too.
+**A lane** has its name in the margin. A row with no name continues the lane above, which is how to draw things that overlap. Its letters come from your legend. Any character that's one column wide and isn't notation can be one, such as `7`, `*` or `█`.
 
 | Row | Means |
 |-|-|
@@ -96,15 +96,16 @@ These are proved for the five types of time, with a legend of texts. Values of o
 | Proved | Where the proof stops, and tests take over |
 |-|-|
 | Time increases from each column to any column on its right, across breaks too. | |
-| Every label is the time of its column, and the other columns count on from it by one step. The step is the one in the margin, or else the one that two labels with no break between them show. A short label is read in the light of the one just before it. Once its line has been cut into columns, a ruler by itself is accepted exactly when its labels can be read and agree with such a step. | Turning the text of one label or step into a time, that a good line isn't refused for its characters, and how far past its last label the ruler reaches. |
+| Every label is the time of its column, and the other columns count on from it by one step. The step is the one in the margin, or else the one that two labels with no break between them show. A short label is read in the light of the one just before it. Once its line has been cut into columns, a ruler by itself is accepted exactly when its labels can be read and agree with such a step. | Turning the text of one label or step into a time, refusing a leading zero, and how far past its last label the ruler reaches. |
 | Marks in the same column of the screen have the same time in every lane, which is the time that the ruler has there. | Widths on the screen are taken from the `unicode` package. |
-| If a diagram is accepted, each lane has just the events, intervals and held values that its rows show. No line or mark is ignored, unless it's in a comment whose `#` stands alone. | Building the legend, reading a name and a letter from a margin, putting items in order of time, and that a good diagram with lanes is accepted. |
+| If a diagram is accepted, each lane has just the events, intervals and held values that its rows show. No line or mark is ignored, unless it's in a comment whose `#` stands alone. | That the legend has the entries that it was given, reading a name and a letter from a margin, putting items in order of time, and that a good diagram with lanes is accepted. |
+| A legend is accepted exactly when its letters are distinct, one column wide and not notation. A line that has more than a comment is cut into columns exactly when it has a separator, no `#` outside its comment, nothing unsafe to print (such as a tab) in its margin, and just characters one column wide after that. | Which characters are one column wide is taken from the `unicode` package. That every letter is then read and drawn, in a row and in a margin. |
 | `lane(name)` returns the diagram's lane that has exactly that name. It fails only if there's none, and then gives the name. | |
 | `draw` fails exactly when a time has no column, a value has no letter, an item has no length, or a lane's name is bad or repeated. Its `times()` are all of the data's times that have no column, and no others. | Which names are bad, the order of `times()`, and what each obstacle says. |
 | `check` passes exactly when both sides can be drawn, and each lane has the same items on both, as many times each, apart from inputs that were left out. `assert_matches` only returns if that's so. | That a diagram's own lanes can be drawn, which a NaN prevents. That `assert_matches` returns on a match, and what it prints. The picture, including all that `compare` returns. |
 
-The claims are on `parse`, `lane`, `draw` and `check` in timeline.stet, and in proved.stet. Their terms are defined in src/ruler_meaning.stet, src/row_meaning.stet, src/drawable.stet and src/sameness.stet.
+The claims are on `parse`, `lane`, `draw` and `check` in timeline.stet, on `read_lines` in src/lines.stet, on `Legend.new` in src/legend.stet, and in proved.stet. Their terms are defined beside them, and in src/ruler_meaning.stet, src/row_meaning.stet, src/drawable.stet and src/sameness.stet.
 
 **Checked on every call:** `draw` reads its own drawing back, and panics if that isn't the data that it was given, in order of time. With a `Time` of your own, a call panics if it meets a time that `to_ticks` and `from_ticks` don't carry there and back exactly. That a later time has more ticks is up to you, and nothing checks it.
 
-**Only tested:** the right-hand column above, what a ParseError says, and that `draw` never has to panic. The tests generate rulers in all five types of time, and read rows and draw generated data beneath them. They check verdicts against a plain model, draw every pair of kinds of item, read every row of up to five columns, and run diagrams of about a megabyte.
+**Only tested:** the right-hand column above, what a ParseError says, and that `draw` never has to panic. The tests generate rulers in all five types of time, and read rows and draw generated data beneath them. They check verdicts against a plain model, draw every pair of kinds of item, read every row of up to five columns, try every character that can be a letter, and run diagrams of about a megabyte.

@@ -20,6 +20,12 @@ pub fn with_moments(sample: Sample<Moment>) -> Bool { keeps_laws(sample) }
 pub fn with_dates(sample: Sample<Date>) -> Bool { keeps_laws(sample) }
 pub fn with_clock_times(sample: Sample<TimeOfDay>) -> Bool { keeps_laws(sample) }
 
+// The claim is on `Legend.new`.
+pub fn with_letters(entries: [(Char, Text)]) -> Bool {
+  _ = Legend<Text>.new(entries) catch _ { return false }
+  true
+}
+
 fn keeps_laws<T: Time + Ordered>(sample: Sample<T>) -> Bool {
   goes_forward(sample.diagram, sample.left, sample.right)
     and ticks_are_exact(sample.at, sample.ticks)

@@ -19,8 +19,22 @@ LegendError is Shown {
 // A letter is any character that's one column wide and has no other meaning, so digits and symbols
 // such as * count too. Two letters may have the same value, and then the first is the one drawn.
 pub fn Legend.new(entries: [(Char, V)]) -> Legend<V> fails LegendError {
+  claim succeeds == every at, entry in entries {
+    fills_one_column(entry.0)
+      and not is_notation(entry.0)
+      and every earlier in 0..at { entries[earlier].0 != entry.0 }
+  }
+
   var values = Map<Char, V>()
-  for (letter, value) in entries {
+  for done, (letter, value) in entries {
+    invariant every char: Char {
+      values.has(char) == any entry in entries[..done] { entry.0 == char }
+    }
+
+    invariant every at in 0..done {
+      is_letter(entries[at].0) and every earlier in 0..at { entries[earlier].0 != entries[at].0 }
+    }
+
     if not is_letter(letter) { fail :not_a_letter(letter) }
     if values.has(letter) { fail :repeated_letter(letter) }
     values[letter] = value
@@ -32,6 +46,10 @@ pub fn Legend.new(entries: [(Char, V)]) -> Legend<V> fails LegendError {
 fn is_letter(char: Char) -> Bool {
   is_one_column(char)
     and char is not ' ' | '-' | '=' | '~' | '[' | ']' | '(' | ')' | '<' | '>' | '|' | '#'
+}
+
+spec fn is_notation(char: Char) -> Bool {
+  char is ' ' | '#' | '|' | '=' | '-' | '~' | '[' | ']' | '(' | ')' | '<' | '>'
 }
 
 fn Legend.letter_of(self, value: V) -> Char? {

@@ -16,6 +16,12 @@ const separators = ascii_set("|=")
 
 // Leaves out comments and blank lines.
 fn read_lines(text: Str) -> List<Line> fails ParseError {
+  // No line is refused for its characters, unless one of them breaks a rule.
+  claim succeeds == every whole in text.lines() {
+    content_of(whole).is_empty()
+      or (not content_of(whole).has('#') and has_columns(content_of(whole)))
+  }
+
   // No other line is left out, and none is moved or repeated.
   claim if succeeds {
     result.map(line => line.number - 1)
@@ -63,14 +69,15 @@ fn is_gap(neighbor: Char?) -> Bool { neighbor.map(char => char.is_space()) else 
 // A tab or a wide character is refused, since marks that look lined up would then be in different
 // columns. A margin may have wide characters, because only its width matters.
 fn read_line(number: Int, content: Str) -> Line fails ParseError {
+  claim succeeds == has_columns(content)
   claim if succeeds { result.number == number and result.is_cut_from(content) }
 
   at = content.find_in(separators)
     else fail ParseError { line: number, column: 1, problem: :no_separator }
   margin = content[..at]
-  for (offset, char) in unicode.char_indices(margin) {
+  for done, char in margin.char_list() {
     if char.is_unsafe_to_print() {
-      column = unicode.display_width(margin[..offset]) + 1
+      column = unicode.display_width(margin.first_chars(done)) + 1
       fail ParseError { line: number, column, problem: :not_one_column(char) }
     }
   }
@@ -135,6 +142,19 @@ spec fn stands_alone(line: Str, at: Int) -> Bool {
   line.get(at) == '#'
     and (if line[..at].char_list().last() is some(left) { left.is_space() })
     and (if line[at + 1..].char_list().first() is some(right) { right.is_space() })
+}
+
+// There's a separator, the margin is safe to print, and each cell is one column wide.
+spec fn has_columns(content: Str) -> Bool {
+  at = content.bytes.find_where(byte => byte is '|' | '=') else return false
+  (every char in content[..at].char_list() { not char.is_unsafe_to_print() })
+    and every char in content[at + 1..].char_list() { fills_one_column(char) }
+}
+
+spec fn fills_one_column(char: Char) -> Bool {
+  unicode.char_width(char) == 1
+    and unicode.is_printable(char)
+    and not unicode.is_default_ignorable(char)
 }
 
 // Each cell is one column wide, so cell 0 is just right of the separator on the screen, and so on.

@@ -89,6 +89,7 @@ test "a malformed ruler is refused" {
 
   expect refusal<Int>("| 0 1O") == "line 1, column 5: can't read `1O` as an exact time"
   expect refusal<Int>("| 0\t5") == "line 1, column 4: U+0009 isn't one column wide"
+  expect refusal<Int>("会e\u{301}\t| 0") == "line 1, column 4: U+0009 isn't one column wide"
   expect refusal<Int>("1\t| 0") == "line 1, column 2: U+0009 isn't one column wide"
 }
 
