@@ -31,10 +31,6 @@ pub fn Legend.new(entries: [(Char, V)]) -> Legend<V> fails LegendError {
       values.has(char) == any entry in entries[..done] { entry.0 == char }
     }
 
-    invariant every at in 0..done {
-      is_letter(entries[at].0) and every earlier in 0..at { entries[earlier].0 != entries[at].0 }
-    }
-
     if not is_letter(letter) { fail :not_a_letter(letter) }
     if values.has(letter) { fail :repeated_letter(letter) }
     values[letter] = value

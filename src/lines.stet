@@ -50,16 +50,19 @@ fn read_content(number: Int, line: Str) -> Str fails ParseError {
   claim if succeeds { result == content_of(line) }
 
   (before, some(after)) = line.cut('#') else return line.trim_end()
+  is_alone = is_gap(before.char_list().last()) and is_gap(after.char_list().first())
+
+  // Only the first `#` matters, since either the rest are in its comment or the line is refused.
   prove line[..before.size] == before and line[before.size + 1..] == after
   prove every at in 0..before.size { not stands_alone(line, at) }
-  prove stands_alone(line, before.size)
-    == (is_gap(before.char_list().last()) and is_gap(after.char_list().first()))
-  if not is_gap(before.char_list().last()) or not is_gap(after.char_list().first()) {
+  prove stands_alone(line, before.size) == is_alone
+  prove range_list(0, line.size)[before.size] == before.size
+
+  if not is_alone {
     column = unicode.display_width(before) + 1
     fail ParseError { line: number, column, problem: :stray_hash }
   }
 
-  prove range_list(0, line.size)[before.size] == before.size
   before.trim_end()
 }
 
