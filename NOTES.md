@@ -10,6 +10,9 @@ None.
 4. What I draw reads back exactly, or I'm told every time that has no column. Nothing is rounded.
 5. No mark that I drew is ignored or guessed at. It's in the data, or in a comment whose `#` stands alone, or the diagram is refused.
 6. A comparison passes only if my results are just what the diagram shows.
+7. A fitted diagram reads back as exactly the data that I gave, however near or far apart its times are. Nothing is rounded, or lost in a break.
+8. A refitted picture shows both sides at their exact times, under one ruler.
+9. Refitting never changes whether a comparison passes.
 
 ## Other rules
 - A ruler has one step throughout, so that a mistyped label after a break can't pass as a change of scale.
@@ -28,3 +31,10 @@ None.
 - A label or a step that's finer than its type is refused, and never rounded.
 - A `TimeOfDay` ruler has no times from midnight on, so there's no 24:00. A `Moment` label can't have an offset from UTC.
 - If two letters have the same value, they match each other, and the first in the legend is drawn.
+- Data that has only one time is fitted with the type's smallest step.
+- A fitted length uses the largest units that it can, so ten days is `1w3d`. A step that I give is shortened in the same way, so `90m` is drawn as `1h30m`. Messages keep the long form, such as `1h30m0s`, and so does the first line of a refitted picture.
+- A step that I give may be padded, as in a margin. A blank one counts as left out.
+- With a step that I give, a time whose next column would be past the end of its type is named as off the ruler, as it is in drawing. An example is 23:30, with `1h` from 09:00.
+- A label that wouldn't read back takes no room, so the times just after it are tried, and named, too. A time that needs no label is fitted even if it couldn't have one.
+- In a refitted picture, an item or a lane that has another obstacle is still listed against my ruler, so "off the ruler" there means mine.
+- When a failure is narrowed to one lane, that lane is refitted by itself, and only if it needs to be.
