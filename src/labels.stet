@@ -1,4 +1,4 @@
-// Reads the lengths of time and the clock times that are written on a ruler, in microseconds.
+// Reads and writes the lengths of time and the clock times on a ruler, in microseconds.
 //
 // std's parsers drop whatever is finer than their types can hold. These return none instead, since
 // a label that was rounded would give its column a time that nobody wrote.
@@ -39,6 +39,19 @@ pub fn read_length(text: Str) -> Int? {
   }
 
   if text.starts_with("-") { total.checked_mul(-1) } else { total }
+}
+
+// Writes a length in whole units, from largest to smallest, and leaves out those that are zero.
+pub fn write_length(micros: Int) -> Text {
+  if micros == 0 { return "0" }
+  var text: Text = if micros < 0 { "-" } else { "" }, rest = i128(micros).abs()
+  for name in ["w", "d", "h", "m", "s", "ms", "us"] {
+    unit = micros_per(name) else panic("each of these is a unit")
+    if rest >= unit { text.add("{rest / unit}{name}") }
+    rest %= unit
+  }
+
+  text
 }
 
 // Reads a time such as 9:30, 09:30:15 or 09:30:15.25, counted from midnight.

@@ -21,6 +21,19 @@ test "a length that std writes reads back" (length: Duration) {
   expect read_length(time.format_duration(length)) == length.micros()
 }
 
+test write_length {
+  0               => "0"
+  259_200_000_000 => "3d"
+  864_000_000_000 => "1w3d"
+  5_400_000_000   => "1h30m"
+  3_600_000_001   => "1h1us"
+  -1_500_000      => "-1s500ms"
+}
+
+test "a length reads back" (length: Duration) {
+  expect read_length(write_length(length.micros())) == length.micros()
+}
+
 test read_clock {
   "00:00"            => 0
   "9:30"             => 34_200_000_000

@@ -24,6 +24,9 @@ pub trait Time: Plain + Equal {
 
   // Writes the time for a message.
   label(self) -> Text uses nothing
+
+  // Writes the time for a fitted ruler, so that `read_label` reads it back.
+  ruler_label(self, _previous: Self?) -> Text uses nothing { @label() }
 }
 
 // The package works in ticks, so a caller's type that rounded or wrapped them would get wrong
@@ -76,6 +79,7 @@ Duration is Time {
 
   fn read_step(step: Str) -> Int? { labels.read_length(step) }
   fn label(self) -> Text { time.format_duration(self) }
+  fn ruler_label(self, _previous: Duration?) -> Text { labels.write_length(@micros()) }
 }
 
 // Labels are such as 9:30 or 09:30:15.250, and stay within one day.
@@ -128,11 +132,19 @@ Moment is Time {
   }
 
   fn read_step(step: Str) -> Int? { labels.read_length(step) }
+
   fn label(self) -> Text {
     // A Moment can be outside the years that a Date covers.
     day = time.DayNumber.of(@micros().floor_div(micros_per_day))
       else return "1970-01-01 + {@micros()}us"
     "{time.Date.from_day_number(day)}T{labels.write_clock(@micros().floor_mod(micros_per_day))}"
+  }
+
+  fn ruler_label(self, previous: Moment?) -> Text {
+    whole = Time.label(self)
+    (date, some(clock)) = whole.cut('T') else return whole
+    if previous?.round_down(24h) == @round_down(24h) { return clock }
+    if clock == "00:00" { date } else { whole }
   }
 }
 
