@@ -12,6 +12,7 @@ pub module
 part src/data, src/times, src/legend
 part src/parse_errors, src/lines, src/ruler, src/rows
 part src/draw_errors, src/placing, src/packing, src/painting, src/comparing
+part src/fit_errors, src/grid, src/fitting
 part src/ruler_meaning, src/row_meaning, src/drawable, src/sameness, proofs/marks, proofs/rows
 
 // A drawing that has been read.
@@ -120,6 +121,23 @@ fn Diagram.reads_back(self, text: Str, lanes: [Lane<T, V>]) -> Bool {
   var expected = copy lanes
   for edit lane in expected { lane.sort() }
   drawn.lanes == expected
+}
+
+// Draws lanes under a ruler that's fitted to their times. If they can't be drawn exactly, the
+// failure lists every obstacle.
+pub fn fit<T: Time, V: Equal + Copy + Owned + Shown>(lanes: [Lane<T, V>], legend: Legend<V>) -> Text
+    fails FitError<T> {
+  items = lanes.flat_map(lane => lane.items())
+  grid = choose_grid(items) catch problem {
+    fail FitError { problem, obstacles: legend.obstacles_in(lanes, _ => none) }
+  }
+
+  obstacles = legend.obstacles_in(lanes, at => grid.problem_at(at))
+  ruler = grid.ruler_for(items) catch problem { fail FitError { problem, obstacles } }
+  if not obstacles.is_empty() { fail FitError { problem: none, obstacles } }
+  Diagram { ruler, legend, lanes: [] }.draw(lanes) catch error {
+    panic("data has to be drawable under the ruler that was fitted to it, but {error}")
+  }
 }
 
 // Draws `actual` beneath this diagram's lanes, points at the columns where they differ, and lists

@@ -67,14 +67,9 @@ fn Diagram.place<T: Time, V: Equal + Copy + Owned + Shown>(
     }
 
     name = lane.name
-    name_problem = problem_with_name<T>(name, names)
-    if name_problem is some(problem) {
-      placement.obstacles.push(Obstacle { lane: name, item: "the lane", problem })
-    }
-
-    names.add(name)
+    has_good_name = admit_name(name, edit names, edit placement.obstacles)
     marks = @place_items(name, lane.items(), edit placement.obstacles)
-    if name_problem is none { placement.lanes.push(PlacedLane { name, marks }) }
+    if has_good_name { placement.lanes.push(PlacedLane { name, marks }) }
   }
 
   placement
@@ -129,15 +124,27 @@ fn Diagram.place_item(self, item: Item<T, V>, edit problems: List<DrawProblem<T>
   end = if item.kind is :event { start } else { @ruler.place_bound(item.end, edit problems) }
   letter = @legend.letter_of(item.value)
   if letter is none { problems.push(:no_letter) }
-  if item.kind is not :event
-      and item.start.time() is some(first)
-      and item.end.time() is some(last)
-      and first.to_ticks() >= last.to_ticks() {
+  if item.lacks_length() {
     problems.push(:no_length)
     return none
   }
 
   Item { kind: item.kind, start: try start, end: try end, value: try letter }
+}
+
+fn Item.lacks_length(self) -> Bool {
+  @kind is not :event
+    and @start.time() is some(first)
+    and @end.time() is some(last)
+    and first.to_ticks() >= last.to_ticks()
+}
+
+// An event has one time, and anything else has one for each end that's bounded.
+fn Item.times(self) -> List<T> {
+  var times = List<T>()
+  if @start.time() is some(at) { times.push(at) }
+  if @kind is not :event and @end.time() is some(at) { times.push(at) }
+  times
 }
 
 fn Ruler.place_bound(self, bound: Bound<T>, edit problems: List<DrawProblem<T>>) -> Bound<Int>? {
@@ -173,6 +180,22 @@ fn Ruler.column_of(self, at: T) -> Size fails DrawProblem<T> {
   }
 }
 
+// Adds the name to those that are taken. If a lane can't have it, adds an obstacle and returns
+// false.
+fn admit_name<T: Time>(
+  name: Str,
+  edit taken: Set<Text>,
+  edit obstacles: List<Obstacle<T>>,
+) -> Bool {
+  found = problem_with_name<T>(name, taken)
+  if found is some(problem) {
+    obstacles.push(Obstacle { lane: name, item: "the lane", problem })
+  }
+
+  taken.add(name)
+  found is none
+}
+
 fn problem_with_name<T: Time>(name: Str, taken: Set<Text>) -> DrawProblem<T>? {
   if not is_lane_name(name) { :bad_name } else if taken.has(name) { :repeated_name } else { none }
 }
@@ -181,8 +204,12 @@ fn problem_with_name<T: Time>(name: Str, taken: Set<Text>) -> DrawProblem<T>? {
 fn is_lane_name(name: Str) -> Bool {
   not name.is_empty()
     and name == trim_margin(name)
-    and name.chars.all(char => char is not '|' | '=' | '#' and not char.is_unsafe_to_print())
+    and is_margin_text(name)
     and split_margin(name).1 is none
+}
+
+fn is_margin_text(text: Str) -> Bool {
+  text.chars.all(char => char is not '|' | '=' | '#' and not char.is_unsafe_to_print())
 }
 
 fn Item.describe<T: Time, V: Copy + Owned + Shown>(self) -> Text {

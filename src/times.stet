@@ -27,7 +27,21 @@ pub trait Time: Plain + Equal {
 
   // Writes the time for a fitted ruler, so that `read_label` reads it back.
   ruler_label(self, _previous: Self?) -> Text uses nothing { @label() }
+
+  // The steps that a fitted ruler chooses among, from smallest to largest. Any that `read_step`
+  // refuses are passed over.
+  round_steps() -> List<Text> uses nothing {
+    if Self.read_step("1") is none { round_lengths } else { round_numbers }
+  }
 }
+
+// 1 and 5 times each power of ten that an Int can hold.
+const round_numbers: List<Text> = List.filled_by(38, at => "{[1, 5][at % 2] * 10.pow(at / 2)}")
+
+const round_lengths: List<Text> = [
+  "1us", "5us", "10us", "50us", "100us", "500us", "1ms", "5ms", "10ms", "50ms", "100ms", "500ms",
+  "1s", "5s", "10s", "15s", "30s", "1m", "5m", "10m", "15m", "30m", "1h", "6h", "1d", "1w",
+]
 
 // The package works in ticks, so a caller's type that rounded or wrapped them would get wrong
 // answers. Every time becomes ticks here when it first arrives, and all ticks go back in `time_of`.

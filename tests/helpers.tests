@@ -1,4 +1,4 @@
-import timeline { Bound, Diagram, Event, Hold, Interval, Legend }
+import timeline { Bound, Diagram, Event, Hold, Interval, Legend, Time }
 
 pub type Color = amber | blue | crimson
 
@@ -28,4 +28,17 @@ pub fn chars_where(is_wanted: fn(Char) -> Bool) -> List<Char> {
     .filled_by(0x11_0000, code => u32(code))
     .filter_map(code => Char.of(code))
     .filter(char => is_wanted(char))
+}
+
+// The legend of the tests on fitting, in which Z has no letter.
+pub fn capitals() -> Legend<Text> { Legend([('a', "A"), ('b', "B")]) }
+
+pub fn at<T: Time>(label: Str) -> T { T.read_label(label, none) else panic("it's a label") }
+
+pub fn point<T: Time>(value: Str, label: Str) -> Event<T, Text> {
+  Event { at: at<T>(label), value }
+}
+
+pub fn span<T: Time>(value: Str, start: Str, end: Str) -> Interval<T, Text> {
+  Interval { start: :closed(at<T>(start)), end: :open(at<T>(end)), value }
 }

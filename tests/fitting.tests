@@ -1,0 +1,136 @@
+import time { Date, TimeOfDay }
+import timeline { Event, FitError, Hold, Interval, Lane, Time }
+import ./helpers { at, capitals, point, span }
+
+fn fit<T: Time>(lanes: [Lane<T, Text>]) -> Text { timeline.fit(lanes, capitals()) }
+
+fn refusal<T: Time>(lanes: [Lane<T, Text>]) -> FitError<T> {
+  text = fit(lanes) catch FitError(error) { return error }
+  panic("it was fitted as {text}")
+}
+
+// A lane with A at each of these times.
+fn points<T: Time>(labels: Str) -> Lane<T, Text> {
+  Lane { name: "x", events: labels.words().map(label => point<T>("A", label)) }
+}
+
+fn step_for<T: Time>(lane: Lane<T, Text>) -> Text { fit([lane]).cut(' ').0 }
+
+fn meetings() -> List<Lane<TimeOfDay, Text>> {
+  [
+    Lane { name: "req", events: [point("A", "09:00"), point("B", "09:30"), point("B", "16:00")] },
+    Lane {
+      name: "room",
+      intervals: [
+        span("A", "09:00", "09:30"),
+        span("B", "09:30", "10:30"),
+        span("B", "16:00", "17:00"),
+      ],
+    },
+  ]
+}
+
+test "the step leaves room for a letter inside each interval" {
+  expect fit(meetings()) == """
+    15m  | 09:00 10:30 ~ 16:00
+    req  | a-b---------~~b----
+    room | [a|b--)-----~~[b--)
+
+    """
+}
+
+test "ten spaces stay, and eleven become a break" {
+  expect fit([points<Int>("0 1 2 13 26 1000000000")]) == """
+    1 | 0 2          13 ~ 26 ~ 1000000000
+    x | aaa----------a--~~a--~~a---------
+
+    """
+}
+
+test "the smallest and the largest Int share a ruler" {
+  lane = points<Int>("{Int.min_value()} {Int.max_value()}")
+  expect step_for(lane) == "5"
+  expect timeline.parse<Int, Text>(fit([lane]), capitals()).lanes == [lane]
+}
+
+test "moments, lengths and dates have short labels" {
+  job = Lane<Moment, Text> {
+    name: "job",
+    intervals: [span("A", "2027-03-01", "2027-03-01T02:00")],
+    events: [point("B", "2027-03-01T12:00"), point("B", "2027-03-09T09:00")],
+  }
+
+  expect fit([job]) == """
+    1h  | 2027-03-01  12:00 ~ 2027-03-09T09:00
+    job | [a)---------b-----~~b---------------
+
+    """
+  expect fit([Lane { ..points<Duration>("0 90m 72h"), name: "retry" }]) == """
+    30m   | 0  1h30m ~ 3d
+    retry | a--a-----~~a-
+
+    """
+  leave = Lane<Date, Text> {
+    name: "leave",
+    intervals: [
+      Interval { ..span<Date>("A", "2027-03-01", "2027-03-05"), end: :closed(at("2027-03-05")) },
+    ],
+    holds: [Hold { from: at("2027-12-24"), until: none, value: "B" }],
+  }
+
+  expect fit([leave]) == """
+    1d    | 2027-03-01 ~ 2027-12-24
+    leave | [a--]------~~----------
+          = -----------~~b=========>
+
+    """
+}
+
+test "a time just after a label keeps its column, before a break and at the end" {
+  expect fit([points<Int>("10 12 90 92")]) == "1 | 10 ~ 90\nx | a-a~~a-a\n"
+}
+
+test "steps are counted from the earliest time, and a held value needs no room" {
+  expect step_for(points<Int>("3 5000000000000000003")) == "5000000000000000000"
+  expect step_for(points<Date>("2027-03-02 2027-03-16")) == "1w"
+  expect step_for(Lane<Int, Text> { name: "x", holds: [Hold { from: 1, until: 11, value: "A" }] })
+    == "10"
+}
+
+test "the step is the type's smallest if none leaves room, or if there's one time" {
+  expect fit([Lane<Int, Text> { name: "x", intervals: [span("A", "0", "1")] }])
+    == "1     | 0\nx [a] | [)\n"
+  expect fit([points<TimeOfDay>("09:00")]) == "1ms | 09:00\nx   | a----\n"
+}
+
+test "data that has no time can't be fitted" {
+  always = Interval<Int, Text> { start: :unbounded, end: :unbounded, value: "A" }
+  lanes: List<Lane<Int, Text>> =
+    each([], [Lane { name: "x" }], [Lane { name: "x", intervals: [always] }])
+  expect refusal(lanes) == FitError<Int> { problem: :no_time, obstacles: [] }
+}
+
+test "every other obstacle is named, as it is in drawing" {
+  x = Lane<Int, Text> { name: "x", events: [point("Z", "3")], intervals: [span("A", "5", "5")] }
+  expect "{refusal([x])}" == """
+    x: can't draw A over [5, 5): it doesn't end after it starts
+    x: can't draw Z at 3: its value has no letter in the legend
+    """
+  expect "{refusal<Int>([Lane { name: "x" }, Lane { name: "x" }, Lane { name: "a|b" }])}" == """
+    can't fit a ruler: the data has no time at all
+    x: can't draw the lane: an earlier lane has the same name
+    a|b: can't draw the lane: its name wouldn't read back from a margin
+    """
+}
+
+test "a moment that's beyond the years that can be written is named, if it needs a label" {
+  last = at<Moment>("9999-12-31T23:00")
+  var lane = Lane { name: "x", events: [last, last + 1h].map(at => Event { at, value: "A" }) }
+  expect fit([lane]) == "1h | 9999-12-31T23:00\nx  | aa--------------\n"
+
+  first = at<Moment>("0000-01-01") - 1h
+  for at in [last + 100h, first, last + 101h] { lane.events.push(Event { at, value: "Z" }) }
+  error = refusal([lane])
+  expect error.times() == [first, last + 100h, last + 101h] and error.obstacles.size == 3
+  expect "{error}".starts_with("can't fit a ruler: no label would read back as 1970-01-01 + -")
+}
