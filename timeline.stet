@@ -125,10 +125,16 @@ fn Diagram.reads_back(self, text: Str, lanes: [Lane<T, V>]) -> Bool {
 
 // Draws lanes under a ruler that's fitted to their times. If they can't be drawn exactly, the
 // failure lists every obstacle.
-pub fn fit<T: Time, V: Equal + Copy + Owned + Shown>(lanes: [Lane<T, V>], legend: Legend<V>) -> Text
-    fails FitError<T> {
+//
+// `step` is written as it would be in the ruler's margin. If it's left out, a round one is chosen.
+pub fn fit<T: Time, V: Equal + Copy + Owned + Shown>(
+  lanes: [Lane<T, V>],
+  legend: Legend<V>,
+  step: Str = "",
+) -> Text fails FitError<T> {
   items = lanes.flat_map(lane => lane.items())
-  grid = choose_grid(items) catch problem {
+  is_blank = is_margin_text(step) and trim_margin(step).is_empty()
+  grid = (if is_blank { choose_grid(items) } else { given_grid(items, step) }) catch problem {
     fail FitError { problem, obstacles: legend.obstacles_in(lanes, _ => none) }
   }
 

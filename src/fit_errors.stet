@@ -5,7 +5,7 @@ part of timeline
 // There's at least one of them.
 pub data FitError<T: Time> { problem: FitProblem<T>?, obstacles: List<Obstacle<T>> }
 
-pub type FitProblem<T: Time> = no_time | no_round_step | bad_labels(List<T>)
+pub type FitProblem<T: Time> = no_time | bad_step(Text) | no_round_step | bad_labels(List<T>)
 
 // Lists the times that have no column or whose labels wouldn't read back, in order and once each.
 pub fn FitError.times(self) -> List<T> {
@@ -27,7 +27,9 @@ FitProblem<T: Time> is Shown {
   fn text(self) -> Text {
     match self {
       :no_time => "the data has no time at all"
-      :no_round_step => "this type of time reads none of its round steps"
+      :bad_step(step) => "{ParseProblem.bad_step(step)}"
+      :no_round_step =>
+        "this type of time reads none of its round steps, so it needs to be given one"
       :bad_labels(times) =>
         "no label would read back as {times.map(at => at.label()).join(", or ")}"
     }

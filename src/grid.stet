@@ -7,12 +7,30 @@ data WrittenStep { text: Text, ticks: Step }
 
 // Takes the largest round step that suits the items, or else the smallest.
 fn choose_grid<T: Time, V: Copy + Owned>(items: [Item<T, V>]) -> Grid fails FitProblem<T> {
-  ticks = items.flat_map(item => item.times()).map(at => ticks_of(at))
+  ticks = ticks_in(items)
   (some(earliest), some(latest)) = (ticks.min(), ticks.max()) else fail :no_time
   grids = round_steps_for<T>(i128(latest) - earliest).map(step => Grid { earliest, step })
   grids.filter(grid => items.all(item => grid.suits(item))).max_by(grid => grid.step.ticks)
     else grids.min_by(grid => grid.step.ticks)
     else fail :no_round_step
+}
+
+fn given_grid<T: Time, V: Copy + Owned>(items: [Item<T, V>], text: Str) -> Grid
+    fails FitProblem<T> {
+  step = margin_step<T>(text) else fail :bad_step(text)
+  Grid { earliest: ticks_in(items).min() else fail :no_time, step: shortened<T>(step) }
+}
+
+// Writes a step such as 1.5s or +5 in the short way, if the type reads that as the same step.
+fn shortened<T: Time>(step: WrittenStep) -> WrittenStep {
+  text = step.text.to_int().map(number => "{number}")
+    else labels.read_length(step.text).map(micros => labels.write_length(micros))
+    else return step
+  if T.read_step(text) == step.ticks { WrittenStep { ..step, text } } else { step }
+}
+
+fn ticks_in<T: Time, V: Copy + Owned>(items: [Item<T, V>]) -> List<Int> {
+  items.flat_map(item => item.times()).map(at => ticks_of(at))
 }
 
 // Reads the type's smallest round step, and the others that are no longer than `span`. It stops

@@ -2,10 +2,12 @@ import time { Date, TimeOfDay }
 import timeline { Event, FitError, Hold, Interval, Lane, Time }
 import ./helpers { at, capitals, point, span }
 
-fn fit<T: Time>(lanes: [Lane<T, Text>]) -> Text { timeline.fit(lanes, capitals()) }
+fn fit<T: Time>(lanes: [Lane<T, Text>], step: Str = "") -> Text {
+  timeline.fit(lanes, capitals(), step)
+}
 
-fn refusal<T: Time>(lanes: [Lane<T, Text>]) -> FitError<T> {
-  text = fit(lanes) catch FitError(error) { return error }
+fn refusal<T: Time>(lanes: [Lane<T, Text>], step: Str = "") -> FitError<T> {
+  text = fit(lanes, step) catch FitError(error) { return error }
   panic("it was fitted as {text}")
 }
 
@@ -14,7 +16,7 @@ fn points<T: Time>(labels: Str) -> Lane<T, Text> {
   Lane { name: "x", events: labels.words().map(label => point<T>("A", label)) }
 }
 
-fn step_for<T: Time>(lane: Lane<T, Text>) -> Text { fit([lane]).cut(' ').0 }
+fn step_for<T: Time>(lane: Lane<T, Text>, step: Str = "") -> Text { fit([lane], step).cut(' ').0 }
 
 fn meetings() -> List<Lane<TimeOfDay, Text>> {
   [
@@ -133,4 +135,54 @@ test "a moment that's beyond the years that can be written is named, if it needs
   error = refusal([lane])
   expect error.times() == [first, last + 100h, last + 101h] and error.obstacles.size == 3
   expect "{error}".starts_with("can't fit a ruler: no label would read back as 1970-01-01 + -")
+}
+
+test "I can give the step" {
+  expect fit(meetings(), each("10m", " 10min\u{3000}")) == """
+    10m  | 09:00    10:30 ~ 16:00 17:00
+    req  | a--b-----------~~b----------
+    room | [a-|b----)-----~~[b----)----
+
+    """
+  expect fit([points<Int>("-4 10")], "7") == "7 | -4\nx | a-a\n"
+  expect fit(meetings(), " ") == fit(meetings())
+}
+
+test "a step that I give is drawn short" {
+  expect step_for(points<Int>("0"), each("+7", "007")) == "7"
+  expect step_for(points<Duration>("0"), "1.5s") == "1s500ms"
+  expect step_for(points<TimeOfDay>("09:00"), each("90m", "1h30m0s")) == "1h30m"
+  expect step_for(points<Date>("2027-03-01"), "48h") == "2d"
+}
+
+test "times that aren't whole steps from the earliest are named" {
+  error = refusal(meetings(), "1h")
+  expect error.times() == [at<TimeOfDay>("09:30"), at("10:30")]
+  expect "{error}" == """
+    req: can't draw B at 09:30: 09:30 falls between the columns at 09:00 and 10:00
+    room: can't draw A over [09:00, 09:30): 09:30 falls between the columns at 09:00 and 10:00
+    room: can't draw B over [09:30, 10:30): 09:30 falls between the columns at 09:00 and 10:00
+    room: can't draw B over [09:30, 10:30): 10:30 falls between the columns at 10:00 and 11:00
+    """
+}
+
+test "such a time falls between columns however far away it is, unless its type ends first" {
+  expect refusal([points<Int>("0 1000001")], "2").obstacles.map(each => each.problem)
+    == [:between_columns(1_000_001, 1_000_000, 1_000_002)]
+  expect refusal([points<TimeOfDay>("09:00 23:30")], "1h").obstacles.map(each => each.problem)
+    == [:off_ruler(at("23:30"))]
+}
+
+test "a step that a margin would refuse is refused" {
+  step = each("0", "soon", "-10m", "10", "1us", "\t10m", "\t", "10m\n", "10m |", "10m # minutes")
+  expect refusal(meetings(), step)
+    == FitError<TimeOfDay> { problem: :bad_step(step), obstacles: [] }
+}
+
+test "a step that's refused doesn't hide the other obstacles" {
+  expect "{refusal<Int>([Lane { name: "x", events: [point("Z", "3")] }], "soon")}" == """
+    can't fit a ruler: can't read `soon` as an exact step that's more than zero
+    x: can't draw Z at 3: its value has no letter in the legend
+    """
+  expect refusal<Int>([], "5").problem == :no_time
 }
