@@ -1,0 +1,84 @@
+// Fits rulers to generated data in each type of time, and checks them against a plain model.
+import time { Date, TimeOfDay }
+import timeline { FitError, Lane }
+import ./fit_model { Rounded, Spread, best_step, distance, expect_ruler, times_in }
+import ./helpers { Color, colors }
+import ./plans { Counted, Few }
+import ./sketches { Sketch, in_order, lane_at }
+
+// `step` is given if it's some, and chosen otherwise.
+fn check_fit<T: Rounded>(spread: Spread, drawn: [List<Sketch>], step: Int?) {
+  choices = spread.times<T>()
+  lanes = List.filled_by(drawn.size, at => lane_at(choices, "lane {at}", drawn[at]))
+  times = times_in(lanes)
+  between = times.filter(at => distance(times[0], at) % (step else 1) != 0)
+  text = timeline.fit(
+    lanes,
+    colors(),
+    step.map(count => T.write_step(count)) else "",
+  ) catch FitError(error) {
+    expect times.is_empty() or not between.is_empty()
+    expect error.times() == between and (error.problem == :no_time) == times.is_empty()
+    return
+  }
+
+  expect between.is_empty()
+  expect timeline.parse<T, Color>(text, colors()).lanes == lanes.map(lane => in_order(lane))
+  lines = text.lines()
+  expect_ruler(lines[0], lines[1], times, step else best_step(lanes, Int.max_value()))
+}
+
+test "a fitted diagram has the best ruler, and reads back" (
+  spread: Spread,
+  drawn: List<List<Sketch>>,
+) {
+  check_fit<Int>(spread, drawn, none)
+  check_fit<Duration>(spread, drawn, none)
+  check_fit<TimeOfDay>(spread, drawn, none)
+  check_fit<Date>(spread, drawn, none)
+  check_fit<Moment>(spread, drawn, none)
+}
+
+test "with my step it reads back, or just the times between columns are named" (
+  spread: Spread,
+  drawn: List<List<Sketch>>,
+  step: Few,
+) {
+  check_fit<Int>(spread, drawn, Int.steps()[step])
+  check_fit<Duration>(spread, drawn, Duration.steps()[step])
+  check_fit<TimeOfDay>(spread, drawn, TimeOfDay.steps()[step])
+  check_fit<Date>(spread, drawn, Date.steps()[step])
+  check_fit<Moment>(spread, drawn, Moment.steps()[step])
+}
+
+fn check_round_steps<T: Rounded>() {
+  for step in T.round() {
+    (some(from), some(to)) = (T.at(0), T.at(step)) else continue
+    lane = lane_at([from, to], "x", [Sketch { shape: :hold(true), from: 0, to: 1, color: :blue }])
+    expect T.read_step(timeline.fit([lane], colors()).cut(' ').0) == step
+  }
+}
+
+test "each round step can be chosen" {
+  check_round_steps<Int>()
+  check_round_steps<Duration>()
+  check_round_steps<TimeOfDay>()
+  check_round_steps<Date>()
+  check_round_steps<Moment>()
+}
+
+test "any Ints and any lengths read back" (
+  counts: List<Int>,
+  lengths: List<Duration>,
+  drawn: List<Sketch>,
+) {
+  reads_back(counts + [each(0, Int.min_value(), Int.max_value())], drawn)
+  reads_back(lengths + [each(Int.min_value(), Int.max_value()) * 1us], drawn)
+}
+
+fn reads_back<T: Rounded>(times: [T], drawn: [Sketch]) {
+  lane =
+    lane_at(times.sorted(), "x", drawn + [Sketch { shape: :event, from: 0, to: 0, color: :blue }])
+  expect timeline.parse<T, Color>(timeline.fit([lane], colors()), colors()).lanes
+    == [in_order(lane)]
+}
