@@ -84,11 +84,31 @@ For any other type, such as beats or nanoseconds, give your own type the trait `
 | `diagram.lanes`, `diagram.lane(name)` | Each Lane has a `name`, and `events`, `intervals` and `holds` in order of time. `lane` fails with NoSuchLane unless one has exactly that name |
 | `diagram.time_at(column)` | The time of a column, counted from 0 at the first label |
 | `diagram.draw(lanes)` | Draws other data under the same ruler. If it can't do that exactly, it fails with a DrawError, whose `times()` are those between columns, in a break or off the ruler |
+| `fit(lanes, legend, step)` | Draws data under a ruler that's fitted to it. `step` is optional. It fails with a FitError, as below |
 | `diagram.compare(actual, inputs)` | Returns a picture like the one above. Whatever can't be drawn is listed below it |
 | `diagram.check(actual, inputs)` | Fails with that picture, unless the results match |
 | `diagram.assert_matches(actual, inputs)` | Panics with it instead, which the test runner prints more readably. The runner only prints 2,000 bytes, so a longer picture is narrowed to the first difference and its lane |
 
 A comparison ignores the order of lanes and of items. A lane that you leave out counts as empty, unless it's named in `inputs`, which is optional. To draw or compare, the legend's values have to be printable (`Shown`).
+
+## Fitting a ruler
+`timeline.fit(lanes, legend)` needs no ruler. It returns a diagram's text, which reads back as exactly those lanes:
+
+```text
+15m  | 09:00 10:30 ~ 16:00
+req  | a-b---------~~b----
+room | [a|b--)-----~~[b--)
+```
+
+**The step** is the largest round one that puts every time a whole number of steps from the earliest, and leaves a column for the letter inside each interval that has two ends. If none does, it's the type's smallest. For `Int`, a round step is 1 or 5 times a power of ten. For the others, it's any that the type can hold of 1, 5, 10, 50, 100 or 500 `us` or `ms`; 1, 5, 10, 15 or 30 `s` or `m`; and `1h`, `6h`, `1d` and `1w`. To give your own, round or not, write it as you would in a margin: `timeline.fit(lanes, legend, step: "20m")`.
+
+**The labels** start at the earliest time. Each time gets one, unless it would touch or overlap the label before, and a gap of more than ten spaces becomes a break. They're short, such as `1h30m`, or `12:00` for a `Moment` on the date of the label before. The ruler ends with its last label or its last time, whichever reaches further.
+
+**A FitError** has `obstacles`, as a DrawError does, which include the times that fall between the columns of your step. Its `problem`, if it has one, is with the ruler: `:no_time` in the data, a `:bad_step`, `:no_round_step`, or `:bad_labels` that wouldn't read back, as for a `Moment` after the year 9999. `times()` lists every time that it names.
+
+**Your own type of time** can be fitted as it is, if these two hold. Each has an optional member of `Time` for when it doesn't, and tests/own_time.tests has examples.
+- `read_label` reads back what `label` writes, and that has no space, `~`, `#` or wide character. Otherwise, write the ruler's labels in `ruler_label`.
+- `read_step` reads a round step. If it reads `1`, the step is chosen among `Int`'s round steps, and otherwise among the lengths from `1us` to `1w`, passing over any that it refuses. To choose among others, list them in `round_steps`, smallest first. Or give the step to `fit`. If the smallest is more than one tick, times can fall between its columns, and are then named.
 
 ## What's proved
 These are proved for the five types of time, with a legend of texts. Values of other types go through the same code. The proofs are about calls that return, so they don't rule out a panic.

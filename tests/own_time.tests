@@ -1,4 +1,4 @@
-import timeline { Event, Lane, Legend, Time }
+import timeline { Event, FitError, Lane, Legend, Time }
 
 // A position in music of four beats to the bar, written as 2.3. Both count from 1.
 data Beat { bar: Int, beat: Int }
@@ -35,4 +35,79 @@ test "a ruler can be labeled in the caller's own type" {
   }
 
   expect diagram.compare([offbeat]).contains("2.2 falls between the columns at 2.1 and 2.3")
+}
+
+fn hits<T: Time>(times: [T]) -> List<Lane<T, Text>> {
+  [Lane { name: "x", events: times.map(at => Event { at, value: "hit" }) }]
+}
+
+fn fit<T: Time>(times: [T], step: Str = "") -> Text {
+  timeline.fit(hits(times), Legend([('x', "hit")]), step)
+}
+
+test "a type whose steps are numbers is fitted with nothing added" {
+  beats = [(1, 1), (2, 2), (26, 1)].map(((bar, beat)) => Beat { bar, beat })
+  expect fit(beats) == "5 | 1.1 ~ 26.1\nx | xx--~~x---\n"
+  expect "{fit(beats + [Beat { bar: 0, beat: 1 }]) catch error { "{error}" }}"
+    == "can't fit a ruler: no label would read back as 0.1"
+}
+
+// Its steps are lengths, and its `read_step` overflows on a week.
+data Picos { count: Int }
+
+Picos is Time {
+  fn to_ticks(self) -> Int { @count }
+  fn from_ticks(ticks: Int) -> Picos? { Picos { count: ticks } }
+  fn read_label(label: Str, _previous: Picos?) -> Picos? { Picos { count: try label.to_int() } }
+  fn read_step(step: Str) -> Int? { (try Duration.read_step(step)) * 1_000_000_000 }
+  fn label(self) -> Text { "{@count}" }
+}
+
+test "so is one whose steps are lengths, if a round one fits" {
+  expect fit([0, 10_000_000_000].map(count => Picos { count })) == "10us | 0\nx    | xx\n"
+  expect fit([0, 7].map(count => Picos { count })) fails FitError { problem: none, .. }
+}
+
+// Its steps are such as 2f, and a label is the frame's number and then a mark.
+data Frame { number: Int }
+
+const marks: List<Text> = ["f", "′", " f", "~f", "#", "コマ", "\n"]
+
+Frame is Time {
+  fn to_ticks(self) -> Int { @number }
+  fn from_ticks(ticks: Int) -> Frame? { Frame { number: ticks } }
+  fn read_step(step: Str) -> Int? { (try step.strip_suffix("f")).to_int() }
+  fn label(self) -> Text { "{@number}{marks[@number / 100]}" }
+  fn read_label(label: Str, _previous: Frame?) -> Frame? {
+    Frame { number: try label[..label.skip(0, ascii_set("0123456789"))].to_int() }
+  }
+}
+
+test "any other type needs to be given a step" {
+  frames = [96, 108, 118].map(number => Frame { number })
+  expect fit(frames) fails FitError { problem: :no_round_step, .. }
+  expect fit(frames, "2f") == "2f | 96f   108′ 118′\nx  | x-----x----x---\n"
+}
+
+test "a label is named if a ruler wouldn't take it as one word, with a column for each character" {
+  frame = Frame { number: each(2..marks.size) * 100 }
+  expect (fit([frame], "1f") catch FitError(error) { "{error.times()}" }) == "{[frame].list()}"
+}
+
+// It has round steps and short labels of its own.
+data Bar { number: Int }
+
+Bar is Time {
+  fn to_ticks(self) -> Int { @number }
+  fn from_ticks(ticks: Int) -> Bar? { Bar { number: ticks } }
+  fn read_label(label: Str, _previous: Bar?) -> Bar? { Bar { number: try label.to_int() } }
+  fn read_step(step: Str) -> Int? { (try step.strip_suffix(" bars")).to_int() }
+  fn label(self) -> Text { "bar {@number}" }
+  fn ruler_label(self, _previous: Bar?) -> Text { "{@number}" }
+  fn round_steps() -> List<Text> { ["1 bars", "4 bars", "16 bars"] }
+}
+
+test "a type can list its own round steps, and write its own labels" {
+  expect fit([1, 9, 33].map(number => Bar { number }))
+    == "4 bars | 1 9     33\nx      | x-x-----x-\n"
 }
