@@ -175,7 +175,7 @@ pub fn Diagram.check<T: Time, V: Equal + Copy + Owned + Shown>(
   }
 
   comparison = @comparison(actual, inputs)
-  if not comparison.notes.is_empty() { fail Mismatch { picture: comparison.picture } }
+  if not comparison.is_match { fail Mismatch { picture: comparison.picture } }
 
   prove every at in 0..actual.size { actual[at].is_among(@lanes) } by {
     none_is_lost(self, actual, at, @lanes)

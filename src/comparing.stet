@@ -7,7 +7,7 @@ import ./matching { surplus }
 data Difference { missing: List<Mark>, unexpected: List<Mark> }
 
 // There's a note for each item that differs or couldn't be drawn.
-data Comparison { picture: Text, notes: List<Note> }
+data Comparison { is_match: Bool, picture: Text, notes: List<Note> }
 data Note { lane: Text, text: Text }
 
 fn difference(expected: [Mark], actual: [Mark]) -> Difference {
@@ -23,11 +23,30 @@ fn Diagram.comparison<T: Time, V: Equal + Copy + Owned + Shown>(
   lanes: [Lane<T, V>],
   inputs: [Str],
 ) -> Comparison {
-  claim result.notes.is_empty()
-    == (@can_draw(@lanes) and @can_draw(lanes) and @shows(lanes, inputs))
+  claim result.is_match == (@can_draw(@lanes) and @can_draw(lanes) and @shows(lanes, inputs))
 
   expected = @place(@lanes)
   actual = @place(lanes)
+  proof if expected.obstacles.is_empty() and actual.obstacles.is_empty() {
+    marks_decide(self, expected.lanes, actual.lanes, lanes, inputs)
+  }
+
+  @compare_placed(expected, actual, inputs)
+}
+
+// Both sides have been placed under this diagram's ruler.
+fn Diagram.compare_placed<T: Time, V: Equal + Copy + Owned + Shown>(
+  self,
+  expected: Placement<T>,
+  actual: Placement<T>,
+  inputs: [Str],
+) -> Comparison {
+  proved require has_distinct_names(expected.lanes) and has_distinct_names(actual.lanes)
+  claim result.is_match
+    == (expected.obstacles.is_empty()
+      and actual.obstacles.is_empty()
+      and marks_agree(expected.lanes, actual.lanes, inputs))
+
   empty_cells = @ruler.empty_cells()
   var rows: List<PaintedRow> = [@ruler.paint(), :comment("expected")], notes = List<Note>()
   for lane in expected.lanes { rows.append(paint_lane(lane, empty_cells)) }
@@ -44,17 +63,13 @@ fn Diagram.comparison<T: Time, V: Equal + Copy + Owned + Shown>(
     for mark in found.unexpected { notes.push(@note(lane.name, "unexpected", mark)) }
   }
 
-  proof if expected.obstacles.is_empty() and actual.obstacles.is_empty() {
-    marks_decide(self, expected.lanes, actual.lanes, lanes, inputs)
-  }
-
   // The diagram's own lanes only have obstacles if a value isn't equal to itself, as with a NaN.
   for obstacle in expected.obstacles + actual.obstacles {
     notes.push(Note { lane: obstacle.lane, text: "{obstacle}" })
   }
 
   for note in notes { rows.push(:comment(note.text)) }
-  Comparison { picture: @ruler.line_up(rows), notes }
+  Comparison { is_match: notes.is_empty(), picture: @ruler.line_up(rows), notes }
 }
 
 // Draws just the first lane that differs. Its first note goes on top, in case even this is cut
