@@ -12,7 +12,7 @@ pub module
 part src/data, src/times, src/legend
 part src/parse_errors, src/lines, src/ruler, src/rows
 part src/draw_errors, src/placing, src/packing, src/painting, src/comparing
-part src/fit_errors, src/grid, src/fitting
+part src/fit_errors, src/grid, src/fitting, src/refitting
 part src/ruler_meaning, src/row_meaning, src/drawable, src/sameness, proofs/marks, proofs/rows
 
 // A drawing that has been read.
@@ -147,7 +147,8 @@ pub fn fit<T: Time, V: Equal + Copy + Owned + Shown>(
 }
 
 // Draws `actual` beneath this diagram's lanes, points at the columns where they differ, and lists
-// each item that's missing, unexpected or can't be drawn.
+// each item that's missing, unexpected or can't be drawn. If a result only lacks a column, the
+// whole picture is drawn under a ruler that's fitted to both sides.
 //
 // The order of lanes and of items doesn't matter, and a lane that only one side has counts as empty
 // on the other. `inputs` names the diagram's lanes that `actual` may leave out.

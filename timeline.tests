@@ -78,6 +78,25 @@ test "an excerpt has the first difference, and just its lane" {
     """
 }
 
+test "an excerpt of a refitted picture has its first difference, and refits just that lane" {
+  diagram = parse<Int, Text>("5 | 0\nx | a--\ny | -a-\nz | --a", Legend([('a', "ant")]))
+  actual = [Lane { name: "y", events: [ant(5), ant(7)] }, Lane { name: "z", events: [ant(-1)] }]
+  expect diagram.excerpt(actual, ["x"]) == """
+    # The whole picture is too long to print here, but `compare` returns it.
+    # This is the first difference, and then its lane:
+    # y: unexpected ant at 7
+    # refitted, since the diagram has no column for 7
+    1 | 5 7
+    # expected
+    y | a--
+    # actual
+    y | a-a
+    #     ^
+    # y: unexpected ant at 7
+
+    """
+}
+
 test "the check on each drawing notices a wrong time, value, name or ruler" {
   diagram = parse<Int, Text>("5 | 0\nx | -a-", Legend([('a', "ant"), ('b', "bee")]))
   expect diagram.reads_back("5 | 0\nx | -a-", diagram.lanes)

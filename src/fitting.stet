@@ -10,9 +10,7 @@ data Label<T: Time> { at: T, column: Int, end: Int }
 // Gives a column to each of the items' times that's on the grid.
 fn Grid.ruler_for<T: Time, V: Copy + Owned>(self, items: [Item<T, V>]) -> Ruler<T>
     fails FitProblem<T> {
-  var times = items.flat_map(item => item.times()).filter(at => @has(at))
-  times.sort_by(at => at.to_ticks())
-  times.dedup()
+  times = times_of(items).filter(at => @has(at))
   (labels_text, width) = @write_labels(times)
 
   // The columns get their times from the text, so a drawing can't disagree with its own ruler.
@@ -20,12 +18,22 @@ fn Grid.ruler_for<T: Time, V: Copy + Owned>(self, items: [Item<T, V>]) -> Ruler<
     panic("a fitted ruler has to read back, but {error}")
   }
 
-  if not times.all(at => ruler.scale.locate(at.to_ticks()) is :on(_)) {
+  if not times.all(at => ruler.shows(at)) {
     panic("a fitted ruler has to have a column for each time")
   }
 
   ruler
 }
+
+// In order, and once each.
+fn times_of<T: Time, V: Copy + Owned>(items: [Item<T, V>]) -> List<T> {
+  var times = items.flat_map(item => item.times())
+  times.sort_by(at => at.to_ticks())
+  times.dedup()
+  times
+}
+
+fn Ruler.shows(self, at: T) -> Bool { @scale.locate(at.to_ticks()) is :on(_) }
 
 // Returns the labels, and how many columns the ruler has. The times are in order, once each.
 fn Grid.write_labels<T: Time>(self, times: [T]) -> (Text, Int) fails FitProblem<T> {

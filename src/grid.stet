@@ -6,10 +6,15 @@ data Grid { earliest: Int, step: WrittenStep }
 data WrittenStep { text: Text, ticks: Step }
 
 // Takes the largest round step that suits the items, or else the smallest.
-fn choose_grid<T: Time, V: Copy + Owned>(items: [Item<T, V>]) -> Grid fails FitProblem<T> {
+fn choose_grid<T: Time, V: Copy + Owned>(
+  items: [Item<T, V>],
+  at_most: Int = Int.max_value(),
+) -> Grid fails FitProblem<T> {
   ticks = ticks_in(items)
   (some(earliest), some(latest)) = (ticks.min(), ticks.max()) else fail :no_time
-  grids = round_steps_for<T>(i128(latest) - earliest).map(step => Grid { earliest, step })
+  grids = round_steps_for<T>(i128(latest) - earliest)
+    .filter(step => step.ticks <= at_most)
+    .map(step => Grid { earliest, step })
   grids.filter(grid => items.all(item => grid.suits(item))).max_by(grid => grid.step.ticks)
     else grids.min_by(grid => grid.step.ticks)
     else fail :no_round_step

@@ -8,6 +8,7 @@ import ./scale { Scale, Sign, Step }
 type Ruler<T: Time> {
   origin: Size,
   scale: Scale,
+  step: Step,
   margin_width: Int,
   step_text: Text,
   labels_text: Text,
@@ -44,6 +45,7 @@ fn read_ruler<T: Time>(line: Line, cell_count: Int) -> Ruler<T> fails ParseError
   Ruler {
     origin,
     scale: ruled,
+    step,
     margin_width: line.separator_column - 2,
     step_text: line.margin,
     labels_text: text_of(line.cells[origin..]),

@@ -12,7 +12,7 @@ trap 'rm -rf "$scratch"' EXIT
 cat > "$scratch/failing.tests" <<'END'
 import ../../timeline { Event, Lane, Legend }
 
-type Fault = lost | extra | off_ruler | new_lane
+type Fault = lost | extra | off_ruler | no_letter | new_lane
 
 // The fault is in the last lane, whose name is the tag.
 fn fail_with(fault: Fault, tag: Str, lane_count: Size, repeats: Size) {
@@ -25,6 +25,7 @@ fn fail_with(fault: Fault, tag: Str, lane_count: Size, repeats: Size) {
     :lost => _ = events.remove(0)
     :extra => events.push(Event { at: 1, value: 2 })
     :off_ruler => events.push(Event { at: -1, value: 2 })
+    :no_letter => events.push(Event { at: -1, value: 3 })
     :new_lane => actual.push(Lane { name: "{tag}+", events: [Event { at: 1, value: 2 }] })
   }
 
@@ -49,7 +50,8 @@ for lanes in 1 10 11 12 300; do
   for repeats in 1 20 100 1000; do
     add_test lost ": missing 1 at 0" "  | ---b"
     add_test extra ": unexpected 2 at 1" "  | ab-b"
-    add_test off_ruler ": can't draw 2 at -1" ""
+    add_test off_ruler ": unexpected 2 at -1" " | ba--b"
+    add_test no_letter ": can't draw 3 at -1" ""
     add_test new_lane "+: unexpected 2 at 1" "+ | -b--"
   done
 done

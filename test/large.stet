@@ -1,11 +1,13 @@
-// Reads, draws and compares diagrams that are far larger than anyone would write, to show that the
-// work doesn't grow much faster than the text.
+// Reads, draws, fits and compares diagrams that are far larger than anyone would write, to show
+// that the work doesn't grow much faster than the text.
 import timeline { Event, Lane, Legend }
 
 fn try_out(title: Str, text: Str) {
   start = Clock.monotonic()
-  diagram = timeline.parse<Int, Int>(text, Legend([('a', 1), ('b', 2)]))
+  legend = Legend<Int>.new([('a', 1), ('b', 2)])
+  diagram = timeline.parse<Int, Int>(text, legend)
   _ = diagram.draw(diagram.lanes)
+  _ = timeline.fit(diagram.lanes, legend)
   diagram.assert_matches(diagram.lanes)
 
   // Every event is moved off its column.
@@ -14,8 +16,9 @@ fn try_out(title: Str, text: Str) {
     events: lane.events.map(event => Event { ..event, at: event.at + 1 }),
   })
 
-  if not diagram.compare(moved).contains("falls between") {
-    panic("the moved events weren't named")
+  picture = diagram.compare(moved)
+  if not picture.starts_with("# refitted") or not picture.contains("unexpected") {
+    panic("the moved events weren't drawn")
   }
 
   Console.print("{title}: {text.size} bytes in {Clock.monotonic() - start}")

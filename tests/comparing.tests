@@ -17,11 +17,11 @@ test "results that match pass, in any order" {
   expect diagram.check(actual + [Lane<Int, Color> { name: "idle" }]) succeeds
 }
 
-test "results are drawn beneath, with what differs and what has no column" {
+test "results are drawn beneath, with what differs and what can't be drawn" {
   diagram = parse(drawing)
   actual: List<Lane<Int, Color>> = [
     Lane { name: "door", events: [event(100, :crimson)] },
-    Lane { name: "bell", events: [event(0, :amber), event(12, :blue)] },
+    Lane { name: "bell", events: [event(0, :amber)], holds: [hold(12, 10, :blue)] },
     Lane { name: "room", intervals: [interval(:closed(5), :open(25), :blue)] },
     Lane { name: "light", holds: [hold(0, 15, :amber), hold(15, none, :crimson)] },
   ]
@@ -44,7 +44,8 @@ test "results are drawn beneath, with what differs and what has no column" {
     # room: missing blue over [5, 15)
     # room: unexpected blue over [5, 25)
     # door: unexpected crimson at 100
-    # bell: can't draw blue at 12: 12 falls between the columns at 10 and 15
+    # bell: can't draw blue held over [12, 10): 12 falls between the columns at 10 and 15
+    # bell: can't draw blue held over [12, 10): it doesn't end after it starts
 
     """
   expect diagram.compare(actual) == picture
@@ -82,9 +83,9 @@ test "an extra result fails and is listed, whatever keeps it from being drawn" {
   )
 
   (actual, reason): (List<Lane<Int, Color>>, Text) = each(
-    ([with_event[0]], "1 falls between the columns at 0 and 2"),
-    ([with_event[1]], "10 falls in the break between 6 and 20"),
-    ([with_event[2]], "-2 is off the ruler"),
+    ([with_event[0]], "x: unexpected amber at 1"),
+    ([with_event[1]], "x: unexpected amber at 10"),
+    ([with_event[2]], "x: unexpected amber at -2"),
     ([with_event[3]], "its value has no letter in the legend"),
     ([Lane { ..x, holds: [hold(2, 2, :amber)] }], "it doesn't end after it starts"),
     ([Lane { ..x, intervals: [interval(:closed(4), :open(2), :amber)] }], "after it starts"),

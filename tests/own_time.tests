@@ -34,7 +34,11 @@ test "a ruler can be labeled in the caller's own type" {
     events: [Event<Beat, Text> { at: Beat { bar: 2, beat: 2 }, value: "hit" }],
   }
 
-  expect diagram.compare([offbeat]).contains("2.2 falls between the columns at 2.1 and 2.3")
+  expect (diagram.draw([offbeat]) catch error { "{error}" }).contains(
+    "2.2 falls between the columns at 2.1 and 2.3"
+  )
+  expect diagram.compare([offbeat])
+    .starts_with("# refitted, since the diagram has no column for 2.2\n1    | 1.1  2.2  3.3\n")
 }
 
 fn hits<T: Time>(times: [T]) -> List<Lane<T, Text>> {
@@ -110,4 +114,14 @@ Bar is Time {
 test "a type can list its own round steps, and write its own labels" {
   expect fit([1, 9, 33].map(number => Bar { number }))
     == "4 bars | 1 9     33\nx      | x-x-----x-\n"
+}
+
+fn comparison<T: Time>(text: Str, at: T) -> Text {
+  timeline.parse<T, Text>(text, Legend([('x', "hit")])).compare(hits([at]))
+}
+
+test "a comparison is only refitted if a round step fits" {
+  expect comparison("1us | 0\nx   | x", Picos { count: 2_000_000_000 }).starts_with("# refitted")
+  expect comparison("1us | 0\nx   | x", Picos { count: 7 }).ends_with("7 is off the ruler\n")
+  expect comparison("1f | 0f\nx  | x", Frame { number: 7 }).ends_with("7f is off the ruler\n")
 }
