@@ -85,7 +85,7 @@ For any other type, such as beats or nanoseconds, give your own type the trait `
 | `diagram.time_at(column)` | The time of a column, counted from 0 at the first label |
 | `diagram.draw(lanes)` | Draws other data under the same ruler. If it can't do that exactly, it fails with a DrawError, whose `times()` are those between columns, in a break or off the ruler |
 | `fit(lanes, legend, step)` | Draws data under a ruler that's fitted to it. `step` is optional. It fails with a FitError, as below |
-| `diagram.compare(actual, inputs)` | Returns a picture like the one above. Whatever can't be drawn is listed below it |
+| `diagram.compare(actual, inputs)` | Returns a picture like the one above, refitted if a result has no column. Whatever can't be drawn is listed below it |
 | `diagram.check(actual, inputs)` | Fails with that picture, unless the results match |
 | `diagram.assert_matches(actual, inputs)` | Panics with it instead, which the test runner prints more readably. The runner only prints 2,000 bytes, so a longer picture is narrowed to the first difference and its lane |
 
@@ -106,9 +106,25 @@ room | [a|b--)-----~~[b--)
 
 **A FitError** has `obstacles`, as a DrawError does, which include the times that fall between the columns of your step. Its `problem`, if it has one, is with the ruler: `:no_time` in the data, a `:bad_step`, `:no_round_step`, or `:bad_labels` that wouldn't read back, as for a `Moment` after the year 9999. `times()` lists every time that it names.
 
+**A comparison is refitted** when a result can't be drawn only because a time has no column. The whole picture then has a ruler that's fitted to both sides, inputs included, with a step that's no larger than yours:
+
+```text
+# refitted, since the diagram has no column for 09:35
+5m   | 09:00 09:30       10:30
+# expected
+room | [a----|b----------)----
+# actual
+room | [a----)[b----------)---
+#            ^^          ^^
+# room: missing B over [09:30, 10:30)
+# room: unexpected B over [09:35, 10:35)
+```
+
+Items and lanes that have any other obstacle are listed below it, and play no part in the fit. If no ruler can be fitted, the picture keeps yours, and lists each result that has no column. `draw` never refits.
+
 **Your own type of time** can be fitted as it is, if these two hold. Each has an optional member of `Time` for when it doesn't, and tests/own_time.tests has examples.
 - `read_label` reads back what `label` writes, and that has no space, `~`, `#` or wide character. Otherwise, write the ruler's labels in `ruler_label`.
-- `read_step` reads a round step. If it reads `1`, the step is chosen among `Int`'s round steps, and otherwise among the lengths from `1us` to `1w`, passing over any that it refuses. To choose among others, list them in `round_steps`, smallest first. Or give the step to `fit`. If the smallest is more than one tick, times can fall between its columns, and are then named.
+- `read_step` reads a round step. If it reads `1`, the step is chosen among `Int`'s round steps, and otherwise among the lengths from `1us` to `1w`, passing over any that it refuses. To choose among others, list them in `round_steps`, smallest first. Or give the step to `fit`, though a comparison can only be refitted with a round one. If the smallest is more than one tick, times can fall between its columns. `fit` then names them, and a comparison isn't refitted.
 
 ## What's proved
 These are proved for the five types of time, with a legend of texts. Values of other types go through the same code. The proofs are about calls that return, so they don't rule out a panic.
@@ -122,10 +138,11 @@ These are proved for the five types of time, with a legend of texts. Values of o
 | A legend is accepted exactly when its letters are distinct, one column wide and not notation. A line that has more than a comment is cut into columns exactly when it has a separator, no `#` outside its comment, nothing unsafe to print (such as a tab) in its margin, and just characters one column wide after that. | Which characters are one column wide is taken from the `unicode` package. That every letter is then read and drawn, in a row and in a margin. |
 | `lane(name)` returns the diagram's lane that has exactly that name. It fails only if there's none, and then gives the name. | |
 | `draw` fails exactly when a time has no column, a value has no letter, an item has no length, or a lane's name is bad or repeated. Its `times()` are all of the data's times that have no column, and no others. | Which names are bad, the order of `times()`, and what each obstacle says. |
-| `check` passes exactly when both sides can be drawn, and each lane has the same items on both, as many times each, apart from inputs that were left out. `assert_matches` only returns if that's so. | That a diagram's own lanes can be drawn, which a NaN prevents. That `assert_matches` returns on a match, and what it prints. The picture, including all that `compare` returns. |
+| `check` passes exactly when both sides can be drawn, and each lane has the same items on both, as many times each, apart from inputs that were left out. That's judged under your own ruler, so refitting never changes it. `assert_matches` only returns if that's so. | That a diagram's own lanes can be drawn, which a NaN prevents. That `assert_matches` returns on a match, and what it prints. The picture, including all that `compare` returns. |
+| A ruler is only refitted for a result that lacks nothing but a column, and the time that's given as the reason is the earliest such one. | That it's refitted whenever it can be, its step and its labels, and the picture that's drawn under it. |
 
-The claims are on `parse`, `lane`, `draw` and `check` in timeline.stet, on `read_lines` in src/lines.stet, on `Legend.new` in src/legend.stet, and in proved.stet. Their terms are defined beside them, and in src/ruler_meaning.stet, src/row_meaning.stet, src/drawable.stet and src/sameness.stet.
+The claims are on `parse`, `lane`, `draw`, `fit` and `check` in timeline.stet, on `refit` in src/refitting.stet, on `read_lines` in src/lines.stet, on `Legend.new` in src/legend.stet, and in proved.stet. Their terms are defined beside them, and in src/ruler_meaning.stet, src/row_meaning.stet, src/drawable.stet and src/sameness.stet.
 
-**Checked on every call:** `draw` reads its own drawing back, and panics if that isn't the data that it was given, in order of time. With a `Time` of your own, a call panics if it meets a time that `to_ticks` and `from_ticks` don't carry there and back exactly. That a later time has more ticks is up to you, and nothing checks it.
+**Checked on every call:** `draw` and `fit` read their own drawings back, and panic if that isn't the data that they were given, in order of time. A refitted ruler is read back from its own text, and the call panics unless it has a column for each time on both sides, apart from those of items and lanes that have another obstacle. With a `Time` of your own, a call panics if it meets a time that `to_ticks` and `from_ticks` don't carry there and back exactly. That a later time has more ticks is up to you, and nothing checks it.
 
-**Only tested:** the right-hand column above, what a ParseError says, and that `draw` never has to panic. The tests generate rulers in all five types of time, and read rows and draw generated data beneath them. They check verdicts against a plain model, draw every pair of kinds of item, read every row of up to five columns, try every character that can be a letter, and run diagrams of about a megabyte.
+**Only tested:** the right-hand column above, what a ParseError says, the step and labels that `fit` chooses, when it fails and what it names, and that `draw`, `fit` and refitting never have to panic. The tests generate rulers in all five types of time, and read rows and draw generated data beneath them. They check verdicts and fitted rulers against plain models, read both sides back from refitted pictures, draw every pair of kinds of item, read every row of up to five columns, try every character that can be a letter, and run diagrams of about a megabyte.

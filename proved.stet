@@ -32,6 +32,7 @@ fn keeps_laws<T: Time + Ordered>(sample: Sample<T>) -> Bool {
     and is_named(sample.diagram, sample.lanes, sample.at)
     and is_read<T>(sample.text, sample.legend)
     and has_lane(sample.diagram, sample.text)
+    and is_fitted(sample.lanes, sample.legend, sample.text)
     and passes(sample.diagram, sample.lanes)
 }
 
@@ -77,6 +78,12 @@ fn is_read<T: Time>(text: Str, legend: Legend<Text>) -> Bool {
 // The claims are on `lane`.
 fn has_lane<T: Time>(diagram: Diagram<T, Text>, name: Str) -> Bool {
   _ = diagram.lane(name) catch _ { return false }
+  true
+}
+
+// The claim is on `fit`.
+fn is_fitted<T: Time>(lanes: [Lane<T, Text>], legend: Legend<Text>, step: Str) -> Bool {
+  _ = timeline.fit(lanes, legend, step) catch _ { return false }
   true
 }
 

@@ -92,7 +92,7 @@ pub fn Diagram.time_at(self, column: Int) -> T? {
 pub fn Diagram.draw<T: Time, V: Equal + Copy + Owned + Shown>(self, lanes: [Lane<T, V>]) -> Text
     fails DrawError<T> {
   claim succeeds == @can_draw(lanes)
-  claim if succeeds { @reads_back(result, lanes) }
+  claim if succeeds { @legend.reads_back(result, lanes) }
 
   // The failure names every time in the data that has no column, and no other.
   claim if fails error {
@@ -108,7 +108,7 @@ pub fn Diagram.draw<T: Time, V: Equal + Copy + Owned + Shown>(self, lanes: [Lane
   text = @ruler.line_up(
     [@ruler.paint()] + placement.lanes.flat_map(lane => paint_lane(lane, empty_cells))
   )
-  if not @reads_back(text, lanes) {
+  if not @legend.reads_back(text, lanes) {
     panic("a drawing has to read back as the data that it shows")
   }
 
@@ -116,8 +116,12 @@ pub fn Diagram.draw<T: Time, V: Equal + Copy + Owned + Shown>(self, lanes: [Lane
 }
 
 // Whether the text reads as these lanes, once their items are in order of time.
-fn Diagram.reads_back(self, text: Str, lanes: [Lane<T, V>]) -> Bool {
-  drawn = parse<T, V>(text, @legend) catch _ { return false }
+fn Legend.reads_back<V: Equal + Copy + Owned, T: Time>(
+  self,
+  text: Str,
+  lanes: [Lane<T, V>],
+) -> Bool {
+  drawn = parse<T, V>(text, self) catch _ { return false }
   var expected = copy lanes
   for edit lane in expected { lane.sort() }
   drawn.lanes == expected
@@ -132,6 +136,8 @@ pub fn fit<T: Time, V: Equal + Copy + Owned + Shown>(
   legend: Legend<V>,
   step: Str = "",
 ) -> Text fails FitError<T> {
+  claim if succeeds { legend.reads_back(result, lanes) }
+
   items = lanes.flat_map(lane => lane.items())
   is_blank = is_margin_text(step) and trim_margin(step).is_empty()
   grid = (if is_blank { choose_grid(items) } else { given_grid(items, step) }) catch problem {

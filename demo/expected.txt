@@ -27,3 +27,10 @@ room: can't draw review over [09:40, 10:40): 09:40 falls between the columns at 
 room: can't draw review over [09:40, 10:40): 10:40 falls between the columns at 10:30 and 10:45
 sign: can't draw review held over [09:40, 10:40): 09:40 falls between the columns at 09:30 and 09:45
 sign: can't draw review held over [09:40, 10:40): 10:40 falls between the columns at 10:30 and 10:45
+
+But a ruler can be fitted to them:
+
+5m   | 09:00 09:30         10:40        11:45 ~ 16:15       17:15
+room | [s----)-[r----------)---[i-------)-----~~[r----------)----
+sign = s=====--r===========----i========------~~r===========-----
+

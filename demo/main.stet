@@ -48,7 +48,10 @@ fn main() {
   late = diagram.compare(schedule(requests, 15m), inputs: ["requests"])
   Console.print("With a gap of 15 minutes, the review is late:\n\n{late}")
 
-  _ = diagram.draw(schedule(requests, 10m)) catch error {
+  between = schedule(requests, 10m)
+  _ = diagram.draw(between) catch error {
     Console.print("With a gap of 10 minutes, they can't be drawn:\n\n{error}")
   }
+
+  Console.print("\nBut a ruler can be fitted to them:\n\n{timeline.fit(between, legend)}")
 }

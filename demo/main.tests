@@ -2,7 +2,7 @@ import system { FakeLog, FakeStdout }
 
 const expected: [u8] = embed "expected.txt"
 
-test "the demo shows a match, a late meeting and times between columns" {
+test "the demo shows a match, a late meeting, times between columns and a fitted ruler" {
   var stdout = FakeStdout.new()
   code = with Console = edit stdout, Log = FakeLog.new() { main() }
   expect code == 0

@@ -10,6 +10,12 @@ data Label<T: Time> { at: T, column: Int, end: Int }
 // Gives a column to each of the items' times that's on the grid.
 fn Grid.ruler_for<T: Time, V: Copy + Owned>(self, items: [Item<T, V>]) -> Ruler<T>
     fails FitProblem<T> {
+  claim if succeeds {
+    every at: T {
+      if uses_time(items, at) and @has(at) { result.has_column(at) }
+    }
+  }
+
   times = times_of(items).filter(at => @has(at))
   (labels_text, width) = @write_labels(times)
 
@@ -27,13 +33,28 @@ fn Grid.ruler_for<T: Time, V: Copy + Owned>(self, items: [Item<T, V>]) -> Ruler<
 
 // In order, and once each.
 fn times_of<T: Time, V: Copy + Owned>(items: [Item<T, V>]) -> List<T> {
-  var times = items.flat_map(item => item.times())
+  claim every at: T { result.has(at) == uses_time(items, at) }
+  claim every right in 0..result.size {
+    every left in 0..right { result[left].to_ticks() <= result[right].to_ticks() }
+  }
+
+  var times = List<T>()
+  for done, item in items {
+    invariant every at: T { times.has(at) == uses_time(items[..done], at) }
+
+    times.append(item.times())
+  }
+
   times.sort_by(at => at.to_ticks())
   times.dedup()
   times
 }
 
-fn Ruler.shows(self, at: T) -> Bool { @scale.locate(at.to_ticks()) is :on(_) }
+fn Ruler.shows(self, at: T) -> Bool {
+  claim result == @has_column(at)
+
+  @scale.locate(at.to_ticks()) is :on(_)
+}
 
 // Returns the labels, and how many columns the ruler has. The times are in order, once each.
 fn Grid.write_labels<T: Time>(self, times: [T]) -> (Text, Int) fails FitProblem<T> {

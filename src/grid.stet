@@ -10,6 +10,8 @@ fn choose_grid<T: Time, V: Copy + Owned>(
   items: [Item<T, V>],
   at_most: Int = Int.max_value(),
 ) -> Grid fails FitProblem<T> {
+  claim if succeeds { result.step.ticks <= at_most }
+
   ticks = ticks_in(items)
   (some(earliest), some(latest)) = (ticks.min(), ticks.max()) else fail :no_time
   grids = round_steps_for<T>(i128(latest) - earliest)

@@ -139,11 +139,13 @@ fn Item.lacks_length(self) -> Bool {
     and first.to_ticks() >= last.to_ticks()
 }
 
-// An event has one time, and anything else has one for each end that's bounded.
+// The times of its ends, once each.
 fn Item.times(self) -> List<T> {
+  claim every at: T { result.has(at) == @has_time(at) }
+
   var times = List<T>()
   if @start.time() is some(at) { times.push(at) }
-  if @kind is not :event and @end.time() is some(at) { times.push(at) }
+  if @end.time() is some(at) { times.push_unique(at) }
   times
 }
 
