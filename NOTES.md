@@ -13,6 +13,8 @@ None.
 7. A fitted diagram reads back as exactly the data that I gave, however near or far apart its times are. Nothing is rounded, or lost in a break.
 8. A refitted picture shows both sides at their exact times, under one ruler.
 9. Refitting never changes whether a comparison passes.
+10. A `Moment` label that's just a clock time is after the label before it, and at most a day after. It only moves to the next day if it would be refused on the same one, so a diagram that needs no such move has the times that it always had.
+11. Only a `Moment` ruler runs past midnight on clock times. That rule plays no part in reading or fitting any other type of time.
 
 ## Other rules
 - A ruler has one step throughout, so that a mistyped label after a break can't pass as a change of scale.
@@ -30,11 +32,14 @@ None.
 - The columns under a label's own characters count as usual, so a break can't begin until after them.
 - A label or a step that's finer than its type is refused, and never rounded.
 - A `TimeOfDay` ruler has no times from midnight on, so there's no 24:00. A `Moment` label can't have an offset from UTC.
+- A `Moment`'s clock time takes its day from the label before it, and never from its column. So it's refused if the scale puts it more than a day after that label, or if it follows a break and the columns before the break have already passed it.
 - If two letters have the same value, they match each other, and the first in the legend is drawn.
 - Data that has only one time is fitted with the type's smallest step.
 - A fitted length uses the largest units that it can, so ten days is `1w3d`. A step that I give is shortened in the same way, so `90m` is drawn as `1h30m`. Messages keep the long form, such as `1h30m0s`, and so does the first line of a refitted picture.
 - A step that I give may be padded, as in a margin. A blank one counts as left out.
 - With a step that I give, a time whose next column would be past the end of its type is named as off the ruler, as it is in drawing. An example is 23:30, with `1h` from 09:00.
+- A fitted `Moment` label keeps its date if it's more than a day after the label before, since its clock time wouldn't read back. After a break, the date "has changed" if it isn't that of the label before, whether or not that label spells it out.
+- A clock time can carry a `Moment` ruler past the end of the year 9999, in reading and in fitting. A label there that needs its date can't be written.
 - A label that wouldn't read back takes no room, so the times just after it are tried, and named, too. A time that needs no label is fitted even if it couldn't have one.
 - In a refitted picture, an item or a lane that has another obstacle is still listed against my ruler, so "off the ruler" there means mine.
 - When a failure is narrowed to one lane, that lane is refitted by itself, and only if it needs to be.
