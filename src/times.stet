@@ -129,20 +129,19 @@ time.Date is Time {
   fn label(self) -> Text { "{self}" }
 }
 
-// Labels are in UTC: 2027-03-01T09:30, 2027-03-01 for its midnight, or 09:30 on the same date as
-// the label before.
+// Labels are in UTC: 2027-03-01T09:30, 2027-03-01 for its midnight, or 09:30 for the first time
+// that the clock shows that after the label before.
 Moment is Time {
   fn to_ticks(self) -> Int { @micros() }
   fn from_ticks(ticks: Int) -> Moment? { Moment.checked_from_micros(ticks) }
 
   fn read_label(label: Str, previous: Moment?) -> Moment? {
     if time.Date.parse(label) is some(date) { return date.start_of_day() }
-    (midnight, clock) = match label.cut('T') {
-      (date, some(clock)) => ((try time.Date.parse(date)).start_of_day(), clock)
-      (clock, none) => ((try previous).round_down(24h), clock)
+    match label.trim_suffix("Z").cut('T') {
+      (date, some(clock)) =>
+        (try time.Date.parse(date)).start_of_day() + (try labels.read_clock(clock)) * 1us
+      (clock, none) => next_at_clock(try previous, try labels.read_clock(clock))
     }
-
-    midnight + (try labels.read_clock(clock.trim_suffix("Z"))) * 1us
   }
 
   fn read_step(step: Str) -> Int? { labels.read_length(step) }
@@ -160,6 +159,15 @@ Moment is Time {
     if previous?.round_down(24h) == @round_down(24h) { return clock }
     if clock == "00:00" { date } else { whole }
   }
+}
+
+// Returns the first moment after `previous` that's `clock` microseconds past a midnight, or none if
+// a Moment can't be that late.
+fn next_at_clock(previous: Moment, clock: Int) -> Moment? {
+  require 0 <= clock < micros_per_day
+
+  ahead = clock - previous.micros().floor_mod(micros_per_day)
+  Moment.checked_from_micros(previous.micros() + ahead + if ahead > 0 { 0 } else { micros_per_day })
 }
 
 // Converts microseconds to a larger unit, or returns none if that would round them.

@@ -29,7 +29,7 @@ fn check_wrong_label<T: Counted>(plan: Plan, error: Int) {
   right = T.at(follower.count) else panic("a label is a time")
   if T.at(follower.count + error) is none { return }
   before = ruler.labels.char_list()[..follower.column].map(char => "{char}").join("")
-  wrong = label<T>(follower.count + error, follower.previous)
+  wrong = label<T>(plan, follower.count + error, follower.previous)
   _ = parse<T>(ruler.line(ruler.margin, '|', before + wrong)) catch ParseError(refusal) {
     expect refusal == ParseError {
       line: 1,

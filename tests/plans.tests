@@ -13,6 +13,9 @@ pub trait Counted: Time + Ordered {
   at(count: Int) -> Self?
   write(self, previous: Self?) -> Text
   write_step(count: Int) -> Text
+
+  // As `write`, but it may leave out a date that has changed.
+  write_overnight(self, previous: Self?) -> Text { @write(previous) }
 }
 
 const minute = 60_000_000
@@ -70,11 +73,16 @@ pub Moment is Counted {
   fn steps() -> List<Int> { [1, 1_000_000, minute, 15 * minute, day] }
   fn at(count: Int) -> Moment? { Moment.epoch() + count * 1us }
 
-  // This writes the shortest kind of label that will do.
+  // This writes the shortest kind of label that still spells out each new date.
   fn write(self, previous: Moment?) -> Text {
     (date, clock) = time.format(self).cut('T')
     if previous is some(before) and time.format(before).starts_with(date) { return clock else "" }
     if @micros() % day == 0 { date } else { time.format(self) }
+  }
+
+  fn write_overnight(self, previous: Moment?) -> Text {
+    is_near = previous is some(before) and before < self <= before + 24h
+    if is_near { time.format(self).cut('T').1 else "" } else { Counted.write(self, previous) }
   }
 
   fn write_step(count: Int) -> Text { time.format_duration(count * 1us) }
@@ -88,7 +96,14 @@ pub type Gap = spaces(Few) | skip(Skip)
 pub data Skip { before: Few, width: Few, steps: u8, is_filled: Bool }
 pub type Gaps = List<Gap> where it.size <= 6
 
-pub data Plan { start: Few, step: Few, shows_step: Bool, indent: Few, gaps: Gaps }
+pub data Plan {
+  start: Few,
+  step: Few,
+  shows_step: Bool,
+  indent: Few,
+  gaps: Gaps,
+  is_overnight: Bool,
+}
 
 // `counts` has an item for each column. `follower` is the last label that no break comes just
 // before, if the step is known without it.
@@ -105,7 +120,7 @@ pub data Follower { column: Int, count: Int, previous: Int }
 pub fn write_ruler<T: Counted>(plan: Plan) -> Written {
   step = T.steps()[plan.step]
   var count = T.starts()[plan.start], is_step_known = plan.shows_step
-  var labels = label<T>(count, none), counts = List<Int?>(), follower: Follower? = none
+  var labels = label<T>(plan, count, none), counts = List<Int?>(), follower: Follower? = none
   for gap in plan.gaps {
     // The columns from this label to the next one or to its break, and then those of the break.
     (spaces, skipped) = match gap {
@@ -131,7 +146,7 @@ pub fn write_ruler<T: Counted>(plan: Plan) -> Written {
       is_step_known = true
     }
 
-    labels.add(" ".repeat(spaces) + skipped + label<T>(next, count))
+    labels.add(" ".repeat(spaces) + skipped + label<T>(plan, next, count))
     count = next
   }
 
@@ -140,10 +155,10 @@ pub fn write_ruler<T: Counted>(plan: Plan) -> Written {
   Written { margin, indent: " ".repeat(plan.indent), labels, counts, follower }
 }
 
-pub fn label<T: Counted>(count: Int, previous: Int?) -> Text {
-  (T.at(count) else panic("a label is a time")).write(
-    if previous is some(n) { T.at(n) } else { none }
-  )
+pub fn label<T: Counted>(plan: Plan, count: Int, previous: Int?) -> Text {
+  at = T.at(count) else panic("a label is a time")
+  before = if previous is some(n) { T.at(n) } else { none }
+  if plan.is_overnight { at.write_overnight(before) } else { at.write(before) }
 }
 
 // A line whose cells start at the first label's column.
