@@ -74,7 +74,12 @@ fn Grid.write_labels<T: Time>(self, times: [T]) -> (Text, Int) fails FitProblem<
       gap = if spaces > max_spaces { " ~ " } else { " ".repeat(Int(spaces)) }
     }
 
-    label = at.ruler_label(previous?.at)
+    label = if previous is some(before) and not gap.has('~') {
+      at.ruler_label_without_break(before.at)
+    } else {
+      at.ruler_label(previous?.at)
+    }
+
     if not is_label_of(label, at, previous?.at) {
       unwritten.push(at)
       continue

@@ -28,6 +28,10 @@ pub trait Time: Plain + Equal {
   // Writes the time for a fitted ruler, so that `read_label` reads it back.
   ruler_label(self, _previous: Self?) -> Text uses nothing { @label() }
 
+  // Stands in for `ruler_label` when there's no break since the label before. The eye can count on
+  // from that label, so this one may leave out more.
+  ruler_label_without_break(self, previous: Self) -> Text uses nothing { @ruler_label(previous) }
+
   // The steps that a fitted ruler chooses among, from smallest to largest. Any that `read_step`
   // refuses are passed over.
   round_steps() -> List<Text> uses nothing {
@@ -150,23 +154,30 @@ Moment is Time {
     // A Moment can be outside the years that a Date covers.
     day = time.DayNumber.of(@micros().floor_div(micros_per_day))
       else return "1970-01-01 + {@micros()}us"
-    "{time.Date.from_day_number(day)}T{labels.write_clock(@micros().floor_mod(micros_per_day))}"
+    "{time.Date.from_day_number(day)}T{labels.write_clock(clock_of(self))}"
   }
 
   fn ruler_label(self, previous: Moment?) -> Text {
-    whole = Time.label(self)
-    (date, some(clock)) = whole.cut('T') else return whole
-    if previous?.round_down(24h) == @round_down(24h) { return clock }
-    if clock == "00:00" { date } else { whole }
+    if previous?.round_down(24h) == @round_down(24h) { return labels.write_clock(clock_of(self)) }
+    Time.label(self).trim_suffix("T00:00")
+  }
+
+  fn ruler_label_without_break(self, previous: Moment) -> Text {
+    clock = clock_of(self)
+    if clock != 0 and next_at_clock(previous, clock) == self { return labels.write_clock(clock) }
+    @ruler_label(previous)
   }
 }
+
+// The microseconds since midnight.
+fn clock_of(at: Moment) -> Int { at.micros().floor_mod(micros_per_day) }
 
 // Returns the first moment after `previous` that's `clock` microseconds past a midnight, or none if
 // a Moment can't be that late.
 fn next_at_clock(previous: Moment, clock: Int) -> Moment? {
   require 0 <= clock < micros_per_day
 
-  ahead = clock - previous.micros().floor_mod(micros_per_day)
+  ahead = clock - clock_of(previous)
   Moment.checked_from_micros(previous.micros() + ahead + if ahead > 0 { 0 } else { micros_per_day })
 }
 

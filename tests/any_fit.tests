@@ -1,7 +1,7 @@
 // Fits rulers to generated data in each type of time, and checks them against a plain model.
 import time { Date, TimeOfDay }
-import timeline { FitError, Lane }
-import ./fit_model { Rounded, Spread, best_step, distance, expect_ruler, times_in }
+import timeline { Event, FitError, Lane }
+import ./fit_model { Count, Rounded, Spread, best_step, distance, expect_ruler, times_in }
 import ./helpers { Color, colors }
 import ./plans { Counted, Few }
 import ./sketches { Sketch, in_order, lane_at }
@@ -49,6 +49,20 @@ test "with my step it reads back, or just the times between columns are named" (
   check_fit<TimeOfDay>(spread, drawn, TimeOfDay.steps()[step])
   check_fit<Date>(spread, drawn, Date.steps()[step])
   check_fit<Moment>(spread, drawn, Moment.steps()[step])
+}
+
+// The spreads above seldom have labels that are near both a midnight and each other.
+test "moments that are hours apart have the best labels, and read back" (
+  start: u8,
+  strides: List<Count>,
+) {
+  step = each(15m, 1h, 2h, 4h)
+  var times: List<Moment> = [Moment.epoch() + (Int(start) - 100) * 1h]
+  for stride in strides { times.push(times[times.size - 1] + stride * step) }
+  lane = Lane<Moment, Color> { name: "x", events: times.map(at => Event { at, value: :blue }) }
+  text = timeline.fit([lane], colors(), Moment.write_step(step.micros()))
+  expect timeline.parse<Moment, Color>(text, colors()).lanes == [lane]
+  expect_ruler(text.lines()[0], text.lines()[1], times, step.micros())
 }
 
 fn check_round_steps<T: Rounded>() {

@@ -1,13 +1,16 @@
 // Generates times that are near and far apart, and says plainly what ruler should be fitted to
 // them.
 import time { Date, TimeOfDay }
-import timeline { Lane }
+import timeline { Lane, Time }
 import ./helpers { Color }
 import ./plans { Counted, Few }
 
 pub trait Rounded: Counted {
   // The round steps, in the type's smallest unit.
   round() -> List<Int>
+
+  // Any label but the first.
+  later_label(self, previous: Self, _is_after_break: Bool) -> Text { @ruler_label(previous) }
 }
 
 pub Int is Rounded {
@@ -22,6 +25,14 @@ pub Duration is Rounded {
 
 pub Moment is Rounded {
   fn round() -> List<Int> { round_lengths(1us) }
+
+  fn later_label(self, previous: Moment, is_after_break: Bool) -> Text {
+    whole = Time.label(self)
+    (date, some(clock)) = whole.cut('T') else panic("it's in the calendar")
+    if clock == "00:00" { return date }
+    if self - previous > 24h { return whole }
+    if is_after_break and not Time.label(previous).starts_with(date) { whole } else { clock }
+  }
 }
 
 pub TimeOfDay is Rounded {
@@ -98,7 +109,7 @@ pub fn expect_ruler<T: Rounded>(line: Str, row: Str, times: [T], step: Int) {
     spaces = distance(labeled, at) / step - label.size
     if spaces < 1 { continue }
     labels += label + if spaces <= 10 { " ".repeat(Int(spaces)) } else { " ~ " }
-    label = at.ruler_label(labeled)
+    label = at.later_label(labeled, spaces > 10)
     labeled = at
   }
 

@@ -1,6 +1,6 @@
 // Rulers of Moments that run past midnight on clock times alone.
 import time { TimeOfDay }
-import timeline { Diagram, Lane, ParseError, Time }
+import timeline { Diagram, Event, FitError, Lane, Mismatch, ParseError, Time }
 import ./helpers { at, capitals, point, span }
 
 fn parse<T: Time>(text: Str) -> Diagram<T, Text> { timeline.parse<T, Text>(text, capitals()) }
@@ -91,4 +91,76 @@ test "a clock time can pass the year 9999, but not the last Moment" {
     == at<Moment>("9999-12-31T22:00") + 8h
   last = Moment.checked_from_micros(1 << 59) else panic("it's the last moment")
   expect Moment.read_label("00:00", last - 1us) is none
+}
+
+fn fit(lanes: [Lane<Moment, Text>], step: Str = "") -> Text {
+  timeline.fit(lanes, capitals(), step)
+}
+
+test "a fitted ruler doesn't repeat the date just because midnight has passed" {
+  bob = Lane<Moment, Text> {
+    name: "bob",
+    intervals: [
+      span("B", "2027-03-01T14:00", "2027-03-01T22:00"),
+      span("B", "2027-03-02T08:00", "2027-03-02T16:00"),
+    ],
+  }
+
+  expect fit([night_shift("2027-03-02T06:00"), bob]) == """
+    1h  | 2027-03-01T14:00  08:00   16:00
+    ann | --------[a------)--------------
+    bob | [b------)---------[b------)----
+
+    """
+}
+
+test "it has the date after a break if that has changed, and at midnight" {
+  expect fit([job("2027-03-01T23:45 2027-03-02T00:04 2027-03-02T23:00 2027-03-03T01:00")]) == """
+    1m  | 2027-03-01T23:45   00:04 ~ 23:00 ~ 2027-03-03T01:00
+    job | a------------------a-----~~a-----~~a---------------
+
+    """
+  expect fit([job("2027-03-01T23:40 2027-03-02T00:00 2027-03-02T00:01")]) == """
+    1m  | 2027-03-01T23:40    2027-03-02
+    job | a-------------------aa--------
+
+    """
+}
+
+test "a clock time will do for a whole day after the label before, and no longer" {
+  expect fit([job("2027-03-01T09:00 2027-03-02T09:00")], "1h").lines()[0]
+    == "1h  | 2027-03-01T09:00        09:00"
+  expect fit([job("2027-03-01T09:00 2027-03-02T10:00")], "1h").lines()[0]
+    == "1h  | 2027-03-01T09:00         2027-03-02T10:00"
+}
+
+test "a fitted ruler can pass the year 9999, until a label needs its date" {
+  start = at<Moment>("9999-12-31T23:45")
+  var lane = job("9999-12-31T23:45")
+  for later in [19m, 1h] { lane.events.push(Event { at: start + later, value: "A" }) }
+  expect fit([lane]).lines()[0] == "1m  | 9999-12-31T23:45   00:04 ~ 00:45"
+
+  lane.events.push(Event { at: start + 25h, value: "A" })
+  expect (fit([lane]) catch FitError(error) { "{error.times()}" }) == "{[start + 25h].list()}"
+}
+
+test "a refitted ruler has clock times too, and the lines around it keep their dates" {
+  diagram = parse<Moment>("1h  | 2027-03-01T22:00\nann | [a------)")
+  diagram.check([night_shift("2027-03-02T06:30")]) catch Mismatch { picture } {
+    expect picture == """
+      # refitted, since the diagram has no column for 2027-03-02T06:30
+      30m | 2027-03-01T22:00 06:30
+      # expected
+      ann | [a--------------)-----
+      # actual
+      ann | [a---------------)----
+      #                     ^^
+      # ann: missing A over [2027-03-01T22:00, 2027-03-02T06:00)
+      # ann: unexpected A over [2027-03-01T22:00, 2027-03-02T06:30)
+
+      """
+    return
+  }
+
+  expect false
 }

@@ -116,6 +116,29 @@ test "a type can list its own round steps, and write its own labels" {
     == "4 bars | 1 9     33\nx      | x-x-----x-\n"
 }
 
+// Its labels count on from the one before.
+data Lap { number: Int }
+
+Lap is Time {
+  fn to_ticks(self) -> Int { @number }
+  fn from_ticks(ticks: Int) -> Lap? { Lap { number: ticks } }
+  fn read_step(step: Str) -> Int? { step.to_int() }
+  fn label(self) -> Text { "{@number}" }
+
+  fn read_label(label: Str, previous: Lap?) -> Lap? {
+    from = if label.starts_with("+") { (try previous).number } else { 0 }
+    Lap { number: from + (try label.to_int()) }
+  }
+
+  fn ruler_label(self, previous: Lap?) -> Text {
+    if previous is some(before) { "+{@number - before.number}" } else { "{@number}" }
+  }
+}
+
+test "its own labels are given the one before, with or without a break" {
+  expect fit([7, 10, 50].map(number => Lap { number })) == "1 | 7  +3 ~ +40\nx | x--x--~~x--\n"
+}
+
 fn comparison<T: Time>(text: Str, at: T) -> Text {
   timeline.parse<T, Text>(text, Legend([('x', "hit")])).compare(hits([at]))
 }
