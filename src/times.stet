@@ -140,6 +140,28 @@ Moment is Time {
   fn from_ticks(ticks: Int) -> Moment? { Moment.checked_from_micros(ticks) }
 
   fn read_label(label: Str, previous: Moment?) -> Moment? {
+    // A clock time is on the date of the label before if it's later in the day, and otherwise on
+    // the next. It can't be the first label.
+    claim if clock_in(label) is some(clock) {
+      if previous is some(before) {
+        day = before.micros().floor_div(micros_per_day)
+        same_date = day * micros_per_day + clock
+        identical(
+          result,
+          Moment.checked_from_micros(
+            if same_date > before.micros() { same_date } else { same_date + micros_per_day }
+          ),
+        )
+      } else {
+        result is none
+      }
+    }
+
+    // It never sends time backward, or skips a day.
+    claim if clock_in(label) is not none and previous is some(before) and result is some(at) {
+      0s < at - before <= 24h
+    }
+
     if time.Date.parse(label) is some(date) { return date.start_of_day() }
     match label.trim_suffix("Z").cut('T') {
       (date, some(clock)) =>
@@ -167,6 +189,13 @@ Moment is Time {
     if clock != 0 and next_at_clock(previous, clock) == self { return labels.write_clock(clock) }
     @ruler_label(previous)
   }
+}
+
+// The microseconds since midnight, if the label is just a clock time.
+spec fn clock_in(label: Str) -> Int? {
+  if time.Date.parse(label) is not none { return none }
+  (clock, none) = label.trim_suffix("Z").cut('T') else return none
+  labels.read_clock(clock)
 }
 
 // The microseconds since midnight.
