@@ -14,7 +14,7 @@ None.
 8. A refitted picture shows both sides at their exact times, under one ruler.
 9. Refitting never changes whether a comparison passes.
 10. A `Moment` label that's just a clock time is after the label before it, and at most a day after. It only moves to the next day if it would be refused on the same one, so a diagram that needs no such move has the times that it always had.
-11. Only a `Moment` ruler runs past midnight on clock times. That rule plays no part in reading or fitting any other type of time.
+11. Only a `Moment` ruler runs past midnight on clock times. That rule plays no part in reading or fitting any other type of time, unless its own `read_label` calls `Moment`'s.
 
 ## Other rules
 - A ruler has one step throughout, so that a mistyped label after a break can't pass as a change of scale.

@@ -60,7 +60,16 @@ Each line has a margin, a separator and one character for each column. The separ
 | `Duration` | `0`, `250ms`, `1h30m`, `-1.5s` | The same, in `w`, `d`, `h`, `m`, `s`, `ms` and `us` |
 | `time.TimeOfDay` | `9:30`, `09:30:15.25` | `15m`, `250ms` |
 | `time.Date` | `2027-03-01` | `1d`, `2w` |
-| `Moment`, in UTC | `2027-03-01T09:30`, `2027-03-01`, or `09:30` on the date of the label before | `15m`, `1d` |
+| `Moment`, in UTC | `2027-03-01T09:30`, `2027-03-01`, or just `09:30` after the first label | `15m`, `1d` |
+
+A `Moment` label that's just a clock time is on the date of the label before it, if it's later in the day than that label. Otherwise it's on the next day, with or without a break between them. So this is a night shift, from 22:00 on March 1 to 06:00 on March 2:
+
+```text
+1h  | 2027-03-01T14:00  08:00   16:00
+ann | --------[a------)--------------
+```
+
+A `TimeOfDay` ruler ends at midnight.
 
 An `Int` label can't have a leading zero, as `05`, `-05` and `0123456789` do. But a run of digits is never a digit for each column, so `123456789` is one label, for one column.
 
@@ -102,9 +111,9 @@ room | [a|b--)-----~~[b--)
 
 **The step** is the largest round one that puts every time a whole number of steps from the earliest, and leaves a column for the letter inside each interval that has two ends. If none does, it's the type's smallest. For `Int`, a round step is 1 or 5 times a power of ten. For the others, it's any that the type can hold of 1, 5, 10, 50, 100 or 500 `us` or `ms`; 1, 5, 10, 15 or 30 `s` or `m`; and `1h`, `6h`, `1d` and `1w`. To give your own, round or not, write it as you would in a margin: `timeline.fit(lanes, legend, step: "20m")`.
 
-**The labels** start at the earliest time. Each time gets one, unless it would touch or overlap the label before, and a gap of more than ten spaces becomes a break. They're short, such as `1h30m`, or `12:00` for a `Moment` on the date of the label before. The ruler ends with its last label or its last time, whichever reaches further.
+**The labels** start at the earliest time. Each time gets one, unless it would touch or overlap the label before, and a gap of more than ten spaces becomes a break. They're short, such as `1h30m`, or `12:00` for a `Moment`. That only has its date in the first label, at midnight, just after a break if the date has changed, or more than a day after the label before. The ruler ends with its last label or its last time, whichever reaches further.
 
-**A FitError** has `obstacles`, as a DrawError does, which include the times that fall between the columns of your step. Its `problem`, if it has one, is with the ruler: `:no_time` in the data, a `:bad_step`, `:no_round_step`, or `:bad_labels` that wouldn't read back, as for a `Moment` after the year 9999. `times()` lists every time that it names.
+**A FitError** has `obstacles`, as a DrawError does, which include the times that fall between the columns of your step. Its `problem`, if it has one, is with the ruler: `:no_time` in the data, a `:bad_step`, `:no_round_step`, or `:bad_labels` that wouldn't read back, as for a `Moment` that needs its date after the year 9999. `times()` lists every time that it names.
 
 **A comparison is refitted** when a result can't be drawn only because a time has no column. The whole picture then has a ruler that's fitted to both sides, inputs included, with a step that's no larger than yours:
 
@@ -123,7 +132,7 @@ room | [a----)[b----------)---
 Items and lanes that have any other obstacle are listed below it, and play no part in the fit. If no ruler can be fitted, the picture keeps yours, and lists each result that has no column. `draw` never refits.
 
 **Your own type of time** can be fitted as it is, if these two hold. Each has an optional member of `Time` for when it doesn't, and tests/own_time.tests has examples.
-- `read_label` reads back what `label` writes, and that has no space, `~`, `#` or wide character. Otherwise, write the ruler's labels in `ruler_label`.
+- `read_label` reads back what `label` writes, and that has no space, `~`, `#` or wide character. Otherwise, write the ruler's labels in `ruler_label`. If a label can be shorter when no break comes just before it, write that one in `ruler_label_without_break`.
 - `read_step` reads a round step. If it reads `1`, the step is chosen among `Int`'s round steps, and otherwise among the lengths from `1us` to `1w`, passing over any that it refuses. To choose among others, list them in `round_steps`, smallest first. Or give the step to `fit`, though a comparison can only be refitted with a round one. If the smallest is more than one tick, times can fall between its columns. `fit` then names them, and a comparison isn't refitted.
 
 ## What's proved
@@ -133,6 +142,7 @@ These are proved for the five types of time, with a legend of texts. Values of o
 |-|-|
 | Time increases from each column to any column on its right, across breaks too. | |
 | Every label is the time of its column, and the other columns count on from it by one step. The step is the one in the margin, or else the one that two labels with no break between them show. A short label is read in the light of the one just before it. Once its line has been cut into columns, a ruler by itself is accepted exactly when its labels can be read and agree with such a step. | Turning the text of one label or step into a time, refusing a leading zero, and how far past its last label the ruler reaches. |
+| A `Moment` label that's just a clock time is on the date of the label before if it's later in the day, and otherwise on the next. So it's after that label, by at most a day, and it's refused as the first label. | Telling a clock time from a date, and reading its digits. That a label with a date stays on it. |
 | Marks in the same column of the screen have the same time in every lane, which is the time that the ruler has there. | Widths on the screen are taken from the `unicode` package. |
 | If a diagram is accepted, each lane has just the events, intervals and held values that its rows show. No line or mark is ignored, unless it's in a comment whose `#` stands alone. | That the legend has the entries that it was given, reading a name and a letter from a margin, putting items in order of time, and that a good diagram with lanes is accepted. |
 | A legend is accepted exactly when its letters are distinct, one column wide and not notation. A line that has more than a comment is cut into columns exactly when it has a separator, no `#` outside its comment, nothing unsafe to print (such as a tab) in its margin, and just characters one column wide after that. | Which characters are one column wide is taken from the `unicode` package. That every letter is then read and drawn, in a row and in a margin. |
@@ -141,7 +151,7 @@ These are proved for the five types of time, with a legend of texts. Values of o
 | `check` passes exactly when both sides can be drawn, and each lane has the same items on both, as many times each, apart from inputs that were left out. That's judged under your own ruler, so refitting never changes it. `assert_matches` only returns if that's so. | That a diagram's own lanes can be drawn, which a NaN prevents. That `assert_matches` returns on a match, and what it prints. The picture, including all that `compare` returns. |
 | A ruler is only refitted for a result that lacks nothing but a column, and the time that's given as the reason is the earliest such one. | That it's refitted whenever it can be, its step and its labels, and the picture that's drawn under it. |
 
-The claims are on `parse`, `lane`, `draw`, `fit` and `check` in timeline.stet, on `refit` in src/refitting.stet, on `read_lines` in src/lines.stet, on `Legend.new` in src/legend.stet, and in proved.stet. Their terms are defined beside them, and in src/ruler_meaning.stet, src/row_meaning.stet, src/drawable.stet and src/sameness.stet.
+The claims are on `parse`, `lane`, `draw`, `fit` and `check` in timeline.stet, on `refit` in src/refitting.stet, on `read_lines` in src/lines.stet, on `Legend.new` in src/legend.stet, on `Moment`'s `read_label` in src/times.stet, and in proved.stet. Their terms are defined beside them, and in src/ruler_meaning.stet, src/row_meaning.stet, src/drawable.stet and src/sameness.stet.
 
 **Checked on every call:** `draw` and `fit` read their own drawings back, and panic if that isn't the data that they were given, in order of time. A refitted ruler is read back from its own text, and the call panics unless it has a column for each time on both sides, apart from those of items and lanes that have another obstacle. With a `Time` of your own, a call panics if it meets a time that `to_ticks` and `from_ticks` don't carry there and back exactly. That a later time has more ticks is up to you, and nothing checks it.
 
