@@ -136,23 +136,34 @@ Items and lanes that have any other obstacle are listed below it, and play no pa
 - `read_step` reads a round step. If it reads `1`, the step is chosen among `Int`'s round steps, and otherwise among the lengths from `1us` to `1w`, passing over any that it refuses. To choose among others, list them in `round_steps`, smallest first. Or give the step to `fit`, though a comparison can only be refitted with a round one. If the smallest is more than one tick, times can fall between its columns. `fit` then names them, and a comparison isn't refitted.
 
 ## What's proved
-These are proved for the five types of time, with a legend of texts. Values of other types go through the same code. The proofs are about calls that return, so they don't rule out a panic.
+These are proved for the five types of time, with a legend of texts. Values of other types go through the same code. The proofs are about calls that return, so they don't rule out a panic. They take each character's width on the screen from the `unicode` package.
 
-| Proved | Where the proof stops, and tests take over |
+| Proved | Only tested |
 |-|-|
-| Time increases from each column to any column on its right, across breaks too. | |
-| Every label is the time of its column, and the other columns count on from it by one step. The step is the one in the margin, or else the one that two labels with no break between them show. A short label is read in the light of the one just before it. Once its line has been cut into columns, a ruler by itself is accepted exactly when its labels can be read and agree with such a step. | Turning the text of one label or step into a time, refusing a leading zero, and how far past its last label the ruler reaches. |
-| A `Moment` label that's just a clock time is on the date of the label before if it's later in the day, and otherwise on the next. So it's after that label, by at most a day, and it's refused as the first label. | Telling a clock time from a date, and reading its digits. That a label with a date stays on it. |
-| Marks in the same column of the screen have the same time in every lane, which is the time that the ruler has there. | Widths on the screen are taken from the `unicode` package. |
-| If a diagram is accepted, each lane has just the events, intervals and held values that its rows show. No line or mark is ignored, unless it's in a comment whose `#` stands alone. | That the legend has the entries that it was given, reading a name and a letter from a margin, putting items in order of time, and that a good diagram with lanes is accepted. |
-| A legend is accepted exactly when its letters are distinct, one column wide and not notation. A line that has more than a comment is cut into columns exactly when it has a separator, no `#` outside its comment, nothing unsafe to print (such as a tab) in its margin, and just characters one column wide after that. | Which characters are one column wide is taken from the `unicode` package. That every letter is then read and drawn, in a row and in a margin. |
-| `lane(name)` returns the diagram's lane that has exactly that name. It fails only if there's none, and then gives the name. | |
-| `draw` fails exactly when a time has no column, a value has no letter, an item has no length, or a lane's name is bad or repeated. Its `times()` are all of the data's times that have no column, and no others. | Which names are bad, the order of `times()`, and what each obstacle says. |
-| `check` passes exactly when both sides can be drawn, and each lane has the same items on both, as many times each, apart from inputs that were left out. That's judged under your own ruler, so refitting never changes it. `assert_matches` only returns if that's so. | That a diagram's own lanes can be drawn, which a NaN prevents. That `assert_matches` returns on a match, and what it prints. The picture, including all that `compare` returns. |
-| A ruler is only refitted for a result that lacks nothing but a column, and the time that's given as the reason is the earliest such one. | That it's refitted whenever it can be, its step and its labels, and the picture that's drawn under it. |
+| Time increases to the right, across breaks too. | |
+| Every label is the time of its column, and the columns after it go up by one step each, until a break. The step is the one in the margin, or else the one between two labels with no break. | Turning the text of a label or a step into a time, and refusing a leading zero. How far the ruler reaches past its last label. |
+| A ruler with no lanes is accepted exactly when its characters are allowed, its labels can be read, and they agree with that step. | That a good diagram with lanes is accepted. |
+| A `Moment` label that's just a clock time is on the date of the label before if it's later in the day, and otherwise on the next day. So it's after that label, by at most a day. It can't be the first label. | Telling a clock time from a date. That a label with a date stays on that date. |
+| Marks in the same column of the screen have the ruler's time for that column, in every lane. | |
+| If a diagram is accepted, each lane has just the events, intervals and held values that its rows show. No line or mark is ignored, unless it's in a comment. | Reading a name and a letter from a margin, and putting items in order of time. |
+| A legend is accepted exactly when its letters are distinct, one column wide and not notation. | That each letter has the value that you gave it, and can be read and drawn wherever a letter can be. |
+| A line's characters are allowed exactly when it has a separator, no `#` outside its comment, nothing unsafe to print (such as a tab) in its margin, and only characters one column wide after that. Its comment and any ASCII white space at its end are dropped first, and a line with nothing left is skipped. | |
+| `lane(name)` returns the lane that has exactly that name. It fails only if there's none, and then gives the name. | |
+| `draw` fails exactly when a time has no column, a value has no letter, an item has no length, or a lane's name is bad or repeated. Its `times()` are all of the data's times that have no column, and no others. | Which names are bad, and the order of `times()`. |
+| `check` passes exactly when both sides can be drawn under your ruler, and each lane has the same items on both, as many times each. Inputs that you left out don't count. So refitting never changes whether it passes. `assert_matches` only returns on such a match. | That the diagram's own lanes can be drawn, which fails if a value is a NaN. That `assert_matches` does return on a match. |
+| A comparison is only refitted for a result that lacks nothing but a column. The earliest such time is chosen as the reason. | That it's refitted whenever it can be. |
+
+**Checked on every call:**
+- `draw` and `fit` read their own drawings back, and panic if that isn't the data that you gave, in order of time.
+- A refitted ruler is read back too, and the call panics unless it has a column for each time on both sides. Items and lanes that have another obstacle don't count.
+- With a `Time` of your own, a call panics if `to_ticks` and `from_ticks` don't undo each other for a time that it meets. Nothing checks that a later time has more ticks, so that's up to you.
+
+**Also only tested:**
+- All the text of a comparison: its rows, its carets, the lines above and below it, and what `assert_matches` prints.
+- What an error or an obstacle says.
+- The step and labels of a fitted or refitted ruler, when `fit` fails, and which times it names.
+- That the checks above never panic with the five types of time.
+
+The tests generate rulers in all five types of time, and read rows and draw generated data beneath them. They check verdicts and fitted rulers against plain models, read both sides back from refitted pictures, draw every pair of kinds of item, read every row of up to five columns, try every character that can be a letter, and run diagrams of about a megabyte.
 
 The claims are on `parse`, `lane`, `draw`, `fit` and `check` in timeline.stet, on `refit` in src/refitting.stet, on `read_lines` in src/lines.stet, on `Legend.new` in src/legend.stet, on `Moment`'s `read_label` in src/times.stet, and in proved.stet. Their terms are defined beside them, and in src/ruler_meaning.stet, src/row_meaning.stet, src/drawable.stet and src/sameness.stet.
-
-**Checked on every call:** `draw` and `fit` read their own drawings back, and panic if that isn't the data that they were given, in order of time. A refitted ruler is read back from its own text, and the call panics unless it has a column for each time on both sides, apart from those of items and lanes that have another obstacle. With a `Time` of your own, a call panics if it meets a time that `to_ticks` and `from_ticks` don't carry there and back exactly. That a later time has more ticks is up to you, and nothing checks it.
-
-**Only tested:** the right-hand column above, what a ParseError says, the step and labels that `fit` chooses, when it fails and what it names, and that `draw`, `fit` and refitting never have to panic. The tests generate rulers in all five types of time, and read rows and draw generated data beneath them. They check verdicts and fitted rulers against plain models, read both sides back from refitted pictures, draw every pair of kinds of item, read every row of up to five columns, try every character that can be a letter, and run diagrams of about a megabyte.
