@@ -30,3 +30,21 @@ The limits that the owner has already accepted are as README.md gives them: `a  
 - What the test runner prints for long, wide and non-ASCII failures.
 - Fitting up to 200,000 events that were in order, reversed or tied. The time grew in proportion, to under 0.3 s.
 - README.md's example from another package, and the demo.
+
+## 2027-01-09, at 5856572
+A second look at the same code. I found no new bug, and the one above is still open.
+
+### For the owner to decide
+`a` is A and `b` is B.
+
+- **A date and a time with a space between them can be read as two labels, with no warning.** In `Moment`, `  | 2027-03-01 22:00` above `x | [a------)` is accepted with a step of two hours, and gives A from midnight to 16:00. With no step, that happens for 8 of the day's 96 quarter hours, and the rest are refused. `1h | 2027-03-01 11:00` also starts at midnight. It follows the notation, and `fit` writes that very ruler, but README.md doesn't warn of it.
+- **A runaway result can keep a small test from reporting any difference.** This follows from the picture's unlimited size, above. In `Duration`, draw `1ms | 0` above `clk = a=b=a=b=-`, and give `assert_matches` a held value every 2 ms, none of which ends. With 10,000 of them, `stet test` takes 17 s and 785 MB to print its 2,000 bytes. With 20,000, it uses 2.3 GB, reaches the runner's limit on steps, and ends as INCONCLUSIVE with no picture. If the 20,000 do end, it takes a second.
+- **Commenting out a lane's first row gives its other rows to the lane above.** Under `1 | 0`, the lines `x | a`, `# y | b` and `  | -a` give `x` an A at 0 and at 1. That follows the rules for comments and for rows with no name.
+- **A mismatch can have no carets.** Draw A over [0, 4) and [2, 6), and give A over [0, 6) and [2, 4), as a scheduler would if it finished its jobs in the wrong order. The check fails and lists all four, but no `^` is drawn, since each column has the same ends on both sides.
+- **`assert_matches` prints no picture in a program from `stet build`.** Its panic just says `"{mismatch}" (only a test or --dev prints the values)`. It's meant for tests, and `check` does give the picture there.
+
+### What I tried
+- 100,000 pairs of generated diagrams under different rulers, in `Int`, `Duration`, `TimeOfDay`, `Date` and a type of my own that has no times at weekends. They had every kind of item, arrows, breaks, margin letters and wide names. Each pair's first diagram was drawn, fitted and compared with the second, and 33,000 pictures were refitted. Every verdict and every "missing" or "unexpected" line agreed with a plain model, and both sides of every picture read back.
+- The package in another program, with legends of floats, Bools, variants, tuples and records. It built, ran and was released, and `stet prove deps` passed.
+- About 45 diagrams and comparisons written by hand, most with slips that a user might make, such as nested brackets, a stray `>`, digits as letters, a divider line and an input that isn't a lane.
+- 200,000 results against a diagram of two lines, 200,000 touching intervals, and 20,000 inputs. Each took under half a second in a built program.
