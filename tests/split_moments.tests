@@ -1,0 +1,77 @@
+// A date, one space and a clock time look like one Moment, so they can't be two labels.
+import timeline { Lane }
+import ./helpers { at, capitals, point }
+
+fn refusal(ruler: Str) -> Text {
+  _ = timeline.parse<Moment, Text>(ruler, capitals()) catch error { return "{error}" }
+  "accepted"
+}
+
+fn advice(column: Int, joined: Str) -> Text {
+  "line 1, column {column}: join this time to the date before it with a `T`, as in `{joined}`"
+}
+
+test "a clock time that's one space after a date is refused, whatever the step" {
+  expect refusal("1h | 2027-03-01 11:00") == advice(17, "2027-03-01T11:00")
+  expect refusal("1h | 2027-03-01 09:00") == advice(17, "2027-03-01T09:00")
+  expect refusal("  | 2027-03-01 22:00") == advice(16, "2027-03-01T22:00")
+}
+
+fn time_at(ruler: Str, column: Int) -> Moment? {
+  timeline.parse<Moment, Text>(ruler, capitals()).time_at(column)
+}
+
+test "other labels can be one space apart, and a clock time can be further from a date" {
+  expect time_at("1d | 2027-03-01 2027-03-12", 11) == at<Moment>("2027-03-12")
+  expect time_at("1h | 2027-03-01T00:00 17:00", 17) == at<Moment>("2027-03-01T17:00")
+  expect time_at("15m | 2027-03-01 ~ 11:00", 13) == at<Moment>("2027-03-01T11:00")
+  expect time_at("1h | 2027-03-01  12:00", 12) == at<Moment>("2027-03-01T12:00")
+  expect time_at("1h | 2027-03-01~11:00", 11) == at<Moment>("2027-03-01T11:00")
+}
+
+// The lane `x` has A at midnight and B at 11:00, and then A at each of these times.
+fn x(later: [Str]) -> Lane<Moment, Text> {
+  events = [point<Moment>("A", "2027-03-01"), point<Moment>("B", "2027-03-01T11:00")].list()
+  Lane { name: "x", events: events + later.map(label => point<Moment>("A", label)) }
+}
+
+fn fit(lane: Lane<Moment, Text>) -> Text {
+  text = timeline.fit([lane], capitals())
+  expect timeline.parse<Moment, Text>(text, capitals()).lanes == [lane]
+  text
+}
+
+test "a fitted ruler leaves such a time without a label" {
+  expect fit(x(["2027-03-01T12:00"])) == """
+    1h | 2027-03-01  12:00
+    x  | a----------ba----
+
+    """
+  expect fit(x([])) == """
+    1h | 2027-03-01
+    x  | a----------b
+
+    """
+}
+
+test "it keeps its column if a break comes next" {
+  expect fit(x(["2027-03-05"])) == """
+    1h | 2027-03-01  ~ 2027-03-05
+    x  | a----------b~~a---------
+
+    """
+}
+
+test "a refitted ruler leaves it without a label too" {
+  expect timeline.parse<Moment, Text>("1d | 2027-03-01\nx  | a", capitals()).compare([x([])]) == """
+    # refitted, since the diagram has no column for 2027-03-01T11:00
+    1h | 2027-03-01
+    # expected
+    x  | a-----------
+    # actual
+    x  | a----------b
+    #               ^
+    # x: unexpected B at 2027-03-01T11:00
+
+    """
+}
