@@ -56,8 +56,19 @@ test "moments that are hours apart have the best labels, and read back" (
   start: u8,
   strides: List<Count>,
 ) {
-  step = each(15m, 1h, 2h, 4h)
-  var times: List<Moment> = [Moment.epoch() + (Int(start) - 100) * 1h]
+  check_strides(Moment.epoch() + (Int(start) - 100) * 1h, strides, each(15m, 1h, 2h, 4h))
+}
+
+test "so do those that come soon after a label that's just a date" {
+  strides = [each(9..14), each(1..14), each(1, 30)].list()
+  for step in [15m, 1h, 2h, 4h] {
+    check_strides(Moment.epoch(), strides, step)
+    check_strides(Moment.epoch() - 40 * step, [40] + strides, step)
+  }
+}
+
+fn check_strides(start: Moment, strides: [Int], step: Duration) {
+  var times: List<Moment> = [start]
   for stride in strides { times.push(times[times.size - 1] + stride * step) }
   lane = Lane<Moment, Color> { name: "x", events: times.map(at => Event { at, value: :blue }) }
   text = timeline.fit([lane], colors(), Moment.write_step(step.micros()))

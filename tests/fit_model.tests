@@ -11,6 +11,9 @@ pub trait Rounded: Counted {
 
   // Any label but the first.
   later_label(self, previous: Self, _is_after_break: Bool) -> Text { @ruler_label(previous) }
+
+  // Whether two labels and the spaces between them look like one time.
+  looks_like_one(_labels: Str) -> Bool { false }
 }
 
 pub Int is Rounded {
@@ -32,6 +35,10 @@ pub Moment is Rounded {
     if clock == "00:00" { return date }
     if self - previous > 24h { return whole }
     if is_after_break and not Time.label(previous).starts_with(date) { whole } else { clock }
+  }
+
+  fn looks_like_one(labels: Str) -> Bool {
+    Moment.read_label(labels.replace(" ", "T"), none) is not none
   }
 }
 
@@ -108,8 +115,14 @@ pub fn expect_ruler<T: Rounded>(line: Str, row: Str, times: [T], step: Int) {
   for at in times[1..] {
     spaces = distance(labeled, at) / step - label.size
     if spaces < 1 { continue }
-    labels += label + if spaces <= 10 { " ".repeat(Int(spaces)) } else { " ~ " }
-    label = at.later_label(labeled, spaces > 10)
+    next = at.later_label(labeled, spaces > 10)
+    if spaces == 1 and T.looks_like_one("{label} {next}") { continue }
+
+    // A break can't begin in a column that one of the times needs.
+    is_needed = times.any(each => distance(labeled, each) / step == label.size + 1)
+    skip = if is_needed { "  ~ " } else { " ~ " }
+    labels += label + if spaces <= 10 { " ".repeat(Int(spaces)) } else { skip }
+    label = next
     labeled = at
   }
 

@@ -1,5 +1,6 @@
 // A date, one space and a clock time look like one Moment, so they can't be two labels.
-import timeline { Lane }
+import time { Date }
+import timeline { Lane, Time }
 import ./helpers { at, capitals, point }
 
 fn refusal(ruler: Str) -> Text {
@@ -27,6 +28,29 @@ test "other labels can be one space apart, and a clock time can be further from 
   expect time_at("15m | 2027-03-01 ~ 11:00", 13) == at<Moment>("2027-03-01T11:00")
   expect time_at("1h | 2027-03-01  12:00", 12) == at<Moment>("2027-03-01T12:00")
   expect time_at("1h | 2027-03-01~11:00", 11) == at<Moment>("2027-03-01T11:00")
+}
+
+// Any label is under a day's worth of these.
+type Minutes = Int where 1 <= it <= 60
+
+// The two labels agree with the step, so nothing else could be wrong with the ruler.
+test "two labels are refused just when they look like one moment" (date: Date, minutes: Minutes) {
+  if not (1 <= date.year < 9999) { return }
+  (before, first) = (each("", "0000-01-01 ~ ", "0000-01-01~"), each("{date}", "{date}T00:00"))
+  gap = each(" ", "  ", "~", " ~ ")
+  midnight = date.start_of_day()
+  later = midnight + (first.size + gap.size) * minutes * 1m
+  whole = Time.label(later)
+  clock = whole.cut('T').1 else panic("it has a clock time")
+  second: Text = each(whole, clock, clock.trim_prefix("0"), "{clock}:00.0Z")
+  margin = if gap.has('~') { "{minutes}m" } else { each("", "{minutes}m") }
+  ruler = "{margin.pad_end(4)}| {before}{first}{gap}{second}"
+  column = before.size + first.size + gap.size
+  if "{first}{gap}{second}" == "{date} {second}" and second != whole {
+    expect refusal(ruler) == advice(7 + column, "{date}T{second}")
+  } else {
+    expect time_at(ruler, before.size) == midnight and time_at(ruler, column) == later
+  }
 }
 
 // The lane `x` has A at midnight and B at 11:00, and then A at each of these times.
