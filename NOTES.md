@@ -15,6 +15,7 @@ None.
 9. Refitting never changes whether a comparison passes.
 10. A `Moment` label that's just a clock time is after the label before it, and at most a day after. It only moves to the next day if it would be refused on the same one, so a diagram that needs no such move has the times that it always had.
 11. Only a `Moment` ruler runs past midnight on clock times. That rule plays no part in reading or fitting any other type of time, unless its own `read_label` calls `Moment`'s.
+12. A `Moment` that's written with a space in place of its `T` is never read as two labels, and no fitted ruler looks like one.
 
 ## Other rules
 - A ruler has one step throughout, so that a mistyped label after a break can't pass as a change of scale.
@@ -33,6 +34,8 @@ None.
 - A label or a step that's finer than its type is refused, and never rounded.
 - A `TimeOfDay` ruler has no times from midnight on, so there's no 24:00. A `Moment` label can't have an offset from UTC.
 - A `Moment`'s clock time takes its day from the label before it, and never from its column. So it's refused if the scale puts it more than a day after that label, or if it follows a break and the columns before the break have already passed it.
+- Only `Moment` refuses a clock time that's one space after a date. A type of my own doesn't, even if its `read_label` calls `Moment`'s.
+- If a fitted ruler leaves out such a clock time and a break comes next, the `~` is two spaces after the date, so that the time keeps its column.
 - If two letters have the same value, they match each other, and the first in the legend is drawn.
 - Data that has only one time is fitted with the type's smallest step.
 - A fitted length uses the largest units that it can, so ten days is `1w3d`. A step that I give is shortened in the same way, so `90m` is drawn as `1h30m`. Messages keep the long form, such as `1h30m0s`, and so does the first line of a refitted picture.

@@ -69,6 +69,8 @@ A `Moment` label that's just a clock time is on the date of the label before it,
 ann | --------[a------)--------------
 ```
 
+Join a date and its time with a `T`, as in `2027-03-01T11:00`. A `Moment` label that's just a clock time is refused if it's exactly one space after a label that's just a date, whatever the step, since `2027-03-01 11:00` would look like one time and be read as two.
+
 A `TimeOfDay` ruler ends at midnight.
 
 An `Int` label can't have a leading zero, as `05`, `-05` and `0123456789` do. But a run of digits is never a digit for each column, so `123456789` is one label, for one column.
@@ -111,7 +113,7 @@ room | [a|b--)-----~~[b--)
 
 **The step** is the largest round one that puts every time a whole number of steps from the earliest, and leaves a column for the letter inside each interval that has two ends. If none does, it's the type's smallest. For `Int`, a round step is 1 or 5 times a power of ten. For the others, it's any that the type can hold of 1, 5, 10, 50, 100 or 500 `us` or `ms`; 1, 5, 10, 15 or 30 `s` or `m`; and `1h`, `6h`, `1d` and `1w`. To give your own, round or not, write it as you would in a margin: `timeline.fit(lanes, legend, step: "20m")`.
 
-**The labels** start at the earliest time. Each time gets one, unless it would touch or overlap the label before, and a gap of more than ten spaces becomes a break. They're short, such as `1h30m`, or `12:00` for a `Moment`. That only has its date in the first label, at midnight, just after a break if the date has changed, or more than a day after the label before. The ruler ends with its last label or its last time, whichever reaches further.
+**The labels** start at the earliest time. Each time gets one, unless it would touch or overlap the label before, or be a clock time that's one space after a date. A gap of more than ten spaces becomes a break. They're short, such as `1h30m`, or `12:00` for a `Moment`. That only has its date in the first label, at midnight, just after a break if the date has changed, or more than a day after the label before. The ruler ends with its last label or its last time, whichever reaches further.
 
 **A FitError** has `obstacles`, as a DrawError does, which include the times that fall between the columns of your step. Its `problem`, if it has one, is with the ruler: `:no_time` in the data, a `:bad_step`, `:no_round_step`, or `:bad_labels` that wouldn't read back, as for a `Moment` that needs its date after the year 9999. `times()` lists every time that it names.
 
@@ -132,7 +134,7 @@ room | [a----)[b----------)---
 Items and lanes that have any other obstacle are listed below it, and play no part in the fit. If no ruler can be fitted, the picture keeps yours, and lists each result that has no column. `draw` never refits.
 
 **Your own type of time** can be fitted as it is, if these two hold. Each has an optional member of `Time` for when it doesn't, and tests/own_time.tests has examples.
-- `read_label` reads back what `label` writes, and that has no space, `~`, `#` or wide character. Otherwise, write the ruler's labels in `ruler_label`. If a label can be shorter when no break comes just before it, write that one in `ruler_label_without_break`.
+- `read_label` reads back what `label` writes, and that has no space, `~`, `#` or wide character. Otherwise, write the ruler's labels in `ruler_label`. If a label can be shorter when no break comes just before it, write that one in `ruler_label_without_break`. If two labels with one space between them could look like one time, refuse them in `problem_with_pair`.
 - `read_step` reads a round step. If it reads `1`, the step is chosen among `Int`'s round steps, and otherwise among the lengths from `1us` to `1w`, passing over any that it refuses. To choose among others, list them in `round_steps`, smallest first. Or give the step to `fit`, though a comparison can only be refitted with a round one. If the smallest is more than one tick, times can fall between its columns. `fit` then names them, and a comparison isn't refitted.
 
 ## What's proved
@@ -141,8 +143,8 @@ These are proved for the five types of time, with a legend of texts. Values of o
 | Proved | Only tested |
 |-|-|
 | Time increases to the right, across breaks too. | |
-| Every label is the time of its column, and the columns after it go up by one step each, until a break. The step is the one in the margin, or else the one between two labels with no break. | Turning the text of a label or a step into a time, and refusing a leading zero. How far the ruler reaches past its last label. |
-| A ruler with no lanes is accepted exactly when its characters are allowed, its labels can be read, and they agree with that step. | That a good diagram with lanes is accepted. |
+| Every label is the time of its column, and the columns after it go up by one step each, until a break. The step is the one in the margin, or else the one between two labels with no break. | Turning the text of a label or a step into a time, and refusing a leading zero, or a clock time that's one space after a date. How far the ruler reaches past its last label. |
+| A ruler with no lanes is accepted exactly when its characters are allowed, its labels can be read and aren't refused in those two ways, and they agree with that step. | That a good diagram with lanes is accepted. |
 | A `Moment` label that's just a clock time is on the date of the label before if it's later in the day, and otherwise on the next day. So it's after that label, by at most a day. It can't be the first label. | Telling a clock time from a date. That a label with a date stays on that date. |
 | Marks in the same column of the screen have the ruler's time for that column, in every lane. | |
 | If a diagram is accepted, each lane has just the events, intervals and held values that its rows show. No line or mark is ignored, unless it's in a comment. | Reading a name and a letter from a margin, and putting items in order of time. |

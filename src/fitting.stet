@@ -5,7 +5,7 @@ part of timeline
 const max_spaces = 10
 
 // `column` is that of the label's first character, and `end` is the one after its last.
-data Label<T: Time> { at: T, column: Int, end: Int }
+data Label<T: Time> { at: T, text: Text, column: Int, end: Int }
 
 // Gives a column to each of the items' times that's on the grid.
 fn Grid.ruler_for<T: Time, V: Copy + Owned>(self, items: [Item<T, V>]) -> Ruler<T>
@@ -71,13 +71,26 @@ fn Grid.write_labels<T: Time>(self, times: [T]) -> (Text, Int) fails FitProblem<
       }
 
       spaces = column - before.end
-      gap = if spaces > max_spaces { " ~ " } else { " ".repeat(Int(spaces)) }
+      gap = if spaces > max_spaces {
+        // The break begins after every time so far, including one that has no label.
+        " ".repeat(max(width - before.end, 1)) + "~ "
+      } else {
+        " ".repeat(Int(spaces))
+      }
     }
 
     label = if previous is some(before) and not gap.has('~') {
       at.ruler_label_without_break(before.at)
     } else {
       at.ruler_label(previous?.at)
+    }
+
+    // The label would look like part of the one before, so the time only gets its column.
+    if previous is some(before)
+        and gap == " "
+        and T.problem_with_pair(before.text, label) is not none {
+      width = before.end + 2
+      continue
     }
 
     if not is_label_of(label, at, previous?.at) {
@@ -87,7 +100,7 @@ fn Grid.write_labels<T: Time>(self, times: [T]) -> (Text, Int) fails FitProblem<
 
     start = (previous?.end else 0) + gap.size
     width = start + label.char_count()
-    previous = Label { at, column: start, end: width }
+    previous = Label { at, text: label, column: start, end: width }
     text.add(gap + label)
   }
 

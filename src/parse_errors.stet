@@ -11,6 +11,7 @@ pub type ParseProblem =
   | not_one_column(Char)
   | bad_label(Text)
   | leading_zero(Text)
+  | split_moment(Text, Text)  // A date, and the clock time that's one space after it.
   | bad_step(Text)
   | missing_step
   | uneven_step
@@ -41,6 +42,8 @@ ParseProblem is Shown {
       :not_one_column(char) => "U+{Int(char).hex(4).upper_ascii()} isn't one column wide"
       :bad_label(label) => "can't read `{label}` as an exact time"
       :leading_zero(label) => "`{label}` has a leading zero. A label is one number, for one column"
+      :split_moment(date, clock) =>
+        "join this time to the date before it with a `T`, as in `{date}T{clock}`"
       :bad_step(step) => "can't read `{step}` as an exact step that's more than zero"
       :missing_step => "the ruler needs a step before its `|`, or two labels with no break between"
       :uneven_step => "the time since the last label doesn't divide evenly among the columns"

@@ -74,7 +74,8 @@ fn read_signs<T: Time>(line: Line) -> List<Sign> fails ParseError {
     } else if char != ' ' and (cell == 0 or ends_label(line.cells[cell - 1])) {
       at = read_label_at<T>(line.cells, cell, previous) else {
         label = label_text(line.cells[cell..])
-        fail line.error(cell, T.problem_with_label(label) else :bad_label(label))
+        problem = problem_with<T>(label, label_just_before(line.cells, cell))
+        fail line.error(cell, problem else :bad_label(label))
       }
 
       signs[cell] = :label(ticks_of(at))
@@ -88,14 +89,34 @@ fn read_signs<T: Time>(line: Line) -> List<Sign> fails ParseError {
 
 fn read_label_at<T: Time>(cells: [Char], cell: Int, previous: T?) -> T? {
   require 0 <= cell < cells.size
-  claim if T.problem_with_label(label_text(cells[cell..])) is none {
+  claim if problem_with<T>(label_text(cells[cell..]), label_just_before(cells, cell)) is none {
     identical(result, T.read_label(label_text(cells[cell..]), previous))
   } else {
     result is none
   }
 
   label = label_text(cells[cell..])
-  if T.problem_with_label(label) is none { T.read_label(label, previous) } else { none }
+  if problem_with<T>(label, label_just_before(cells, cell)) is not none { return none }
+  T.read_label(label, previous)
+}
+
+// Why the type refuses a label before it's read. `neighbor` is the label one space before it.
+fn problem_with<T: Time>(label: Str, neighbor: Text?) -> ParseProblem? {
+  claim (result is none)
+    == (T.problem_with_label(label) is none
+      and if neighbor is some(first) { T.problem_with_pair(first, label) is none })
+
+  T.problem_with_label(label) else T.problem_with_pair(try neighbor, label)
+}
+
+// The label that ends exactly one space before this cell.
+fn label_just_before(cells: [Char], cell: Int) -> Text? {
+  require 0 <= cell < cells.size
+  claim (result is not none) == (cells.get(cell - 1) == ' ' and is_in_label(cells, cell - 2))
+
+  if cell < 2 or cells[cell - 1] != ' ' or ends_label(cells[cell - 2]) { return none }
+  start = cells[..cell - 1].find_last_where(ends_label).map(at => at + 1) else 0
+  text_of(cells[start..cell - 1])
 }
 
 fn label_text(rest: [Char]) -> Text {

@@ -19,6 +19,10 @@ pub trait Time: Plain + Equal {
   // Refuses a label before it's read, if it was most likely meant as something else.
   problem_with_label(_label: Str) -> ParseProblem? uses nothing { none }
 
+  // Refuses a label that's one space after another, if the two would look like one time. A fitted
+  // ruler leaves such a label out.
+  problem_with_pair(_first: Str, _second: Str) -> ParseProblem? uses nothing { none }
+
   // Reads a ruler's step, as a number of ticks.
   read_step(step: Str) -> Int? uses nothing
 
@@ -168,6 +172,12 @@ Moment is Time {
         (try time.Date.parse(date)).start_of_day() + (try labels.read_clock(clock)) * 1us
       (clock, none) => next_at_clock(try previous, try labels.read_clock(clock))
     }
+  }
+
+  // Otherwise 2027-03-01 11:00, meant as one time, would start the ruler at midnight.
+  fn problem_with_pair(first: Str, second: Str) -> ParseProblem? {
+    if time.Date.parse(first) is none { return none }
+    labels.read_clock(second.trim_suffix("Z")).map(_ => :split_moment(first, second))
   }
 
   fn read_step(step: Str) -> Int? { labels.read_length(step) }

@@ -124,6 +124,7 @@ pub fn write_ruler<T: Counted>(plan: Plan) -> Written {
   for gap in plan.gaps {
     // The columns from this label to the next one or to its break, and then those of the break.
     (spaces, skipped) = match gap {
+      :spaces(0) if needs_two_spaces<T>(plan, labels, count) => (2, "")
       :spaces(extra) => (extra + 1, "")
       :skip(skip) =>
         (skip.before, "~" + (if skip.is_filled { "~" } else { " " }).repeat(skip.width))
@@ -153,6 +154,14 @@ pub fn write_ruler<T: Counted>(plan: Plan) -> Written {
   for column in 0..labels.char_count() - counts.size { counts.push(count + column * step) }
   margin = if plan.shows_step or not is_step_known { T.write_step(step) } else { "" }
   Written { margin, indent: " ".repeat(plan.indent), labels, counts, follower }
+}
+
+// Whether the labels end with a date, and one space would bring a clock time. That's refused.
+fn needs_two_spaces<T: Counted>(plan: Plan, labels: Str, count: Int) -> Bool {
+  date = labels.replace("~", " ").words().last() else panic("there's a first label")
+  next = count + (date.size + 1) * T.steps()[plan.step]
+  if Date.parse(date) is none or T.at(next) is none { return false }
+  label<T>(plan, next, count).find(':') == 2
 }
 
 pub fn label<T: Counted>(plan: Plan, count: Int, previous: Int?) -> Text {
