@@ -10,7 +10,7 @@ scratch=$(mktemp -d tmp/failure_report.XXXXXX)
 trap 'rm -rf "$scratch"' EXIT
 
 cat > "$scratch/failing.tests" <<'END'
-import ../../timeline { Event, Lane, Legend }
+import ../../timeline { Event, Hold, Lane, Legend }
 
 type Fault = lost | extra | off_ruler | no_letter | new_lane
 
@@ -32,6 +32,23 @@ fn fail_with(fault: Fault, tag: Str, lane_count: Size, repeats: Size) {
   diagram.assert_matches(actual)
 }
 
+test "runaway" {
+  legend = Legend<Text>.new([('a', "A"), ('b', "B")])
+  holds = List.filled_by(20_000, at => Hold<Duration, Text> {
+    from: at * 2ms,
+    until: none,
+    value: ["A", "B"][at % 2],
+  })
+
+  diagram = timeline.parse<Duration, Text>("1ms | 0\nclk = a=b=a=b=-", legend)
+  diagram.assert_matches([Lane { name: "clk", holds }])
+}
+
+END
+
+cat > "$scratch/wanted" <<'END'
+# clk: missing A held over [0s, 2ms)
+clk = a=b=a=b=-
 END
 
 # Adds a test, and the texts that its report has to have. Each test has a tag of its own.
