@@ -1,6 +1,7 @@
 // A comparison isn't refitted if its picture would have more than 10,000,000 cells.
-import timeline { Event, Hold, Lane, Mismatch, Time }
-import ./helpers { capitals }
+import timeline { Event, Hold, Interval, Lane, Mismatch, Time }
+import ./helpers { Color, capitals, event, parse }
+import ./sketches { Sketch, lane_at }
 
 // The picture that a check fails with.
 fn failure<T: Time>(text: Str, actual: [Lane<T, Text>], inputs: [Str] = []) -> Text {
@@ -44,4 +45,75 @@ test "with one more row it keeps my ruler, and lists each result that has no col
   for at in 1..5000 {
     expect notes[at - 1] == "# x: can't draw A at {at}: {at} is off the ruler"
   }
+}
+
+type Sketches = List<Sketch> where it.size <= 6
+
+// The rows are counted in a small picture that needs no refit. Then one lane widens it to 5,000
+// columns, and empty ones bring it just to the limit.
+test "every row of a lane counts, on both sides, and no other line does" (drawn: [Sketches; 5]) {
+  set_time_limit(120s)
+  times = List.filled_by(8, at => at)
+  text = parse("1 | 0         10").draw([
+    lane_at(times, "input", drawn[0]),
+    lane_at(times, "left out", drawn[1]),
+    lane_at(times, "both", drawn[2]),
+  ])
+
+  diagram = parse(text)
+  var actual: List<Lane<Int, Color>> = [
+    lane_at(times, "both", drawn[3]),
+    lane_at(times, "new", drawn[4]),
+    Lane { name: "a|b" },
+  ]
+  rows = diagram.compare(actual, ["input"]).lines()[1..].count(line => not line.starts_with("#"))
+  actual.push(Lane { name: "wide", events: List.filled_by(5000, at => event(at, :blue)) })
+  for at in rows + 1..2000 { actual.push(Lane { name: "{at}" }) }
+  expect diagram.compare(actual, ["input"]).starts_with("# refitted")
+
+  actual.push(Lane { name: "one more" })
+  expect diagram.compare(actual, ["input"]).lines()[0] == text.lines()[0]
+}
+
+type Runaway = endless_holds | endless_intervals | no_starts | long_holds | nested | lanes
+
+fn run_away(kind: Runaway, count: Size) -> List<Lane<Int, Text>> {
+  var x = Lane<Int, Text> { name: "x" }, others = List<Lane<Int, Text>>()
+  for at in 0..count {
+    nested = Interval<Int, Text> { start: :closed(-at), end: :open(at + 2), value: "A" }
+    match kind {
+      :endless_holds => x.holds.push(Hold { from: at, until: none, value: "A" })
+      :endless_intervals => x.intervals.push(Interval { ..nested, end: :unbounded })
+      :no_starts => x.intervals.push(Interval { ..nested, start: :unbounded })
+      :long_holds => x.holds.push(Hold { from: at, until: at + count, value: "A" })
+      :nested => x.intervals.push(nested)
+      :lanes => others.push(Lane { name: "{at}", events: [Event { at, value: "A" }] })
+    }
+  }
+
+  [x] + others
+}
+
+// This keeps the runner's limit on steps, which work that grew with the square would pass.
+test "however a result runs away, its report only grows in proportion" {
+  size = failure("1 | 0\nx | a", run_away(each(Runaway.all), 20_000)).size
+  expect size < 20_000 * 200
+}
+
+test "so does the report on a wide result, if it's my diagram that's deep" {
+  size = failure("1 | 0\nx | a\n" + "  | a\n".repeat(20_000), [busy()]).size
+  expect size < 20_000 * 200
+}
+
+test "a diagram that I ask for has no limit" {
+  set_time_limit(120s)
+  lanes = [busy()] + empty_lanes(2000)
+  text = timeline.fit(lanes, capitals())
+  expect text.lines().size == 2002 and text.lines()[2001].size == "1999 | ".size + 5000
+}
+
+test "results that match pass, however large their picture is" {
+  set_time_limit(120s)
+  diagram = timeline.parse<Int, Text>("1 | 0\nx | " + "a".repeat(5000), capitals())
+  expect diagram.check([busy()] + empty_lanes(2000)) succeeds
 }
