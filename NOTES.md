@@ -12,7 +12,7 @@ None.
 6. A comparison passes only if my results are just what the diagram shows.
 7. A fitted diagram reads back as exactly the data that I gave, however near or far apart its times are. Nothing is rounded, or lost in a break.
 8. A refitted picture shows both sides at their exact times, under one ruler.
-9. Refitting never changes whether a comparison passes.
+9. Neither refitting nor the size of its picture ever changes whether a comparison passes.
 10. A `Moment` label that's just a clock time is after the label before it, and at most a day after. It only moves to the next day if it would be refused on the same one, so a diagram that needs no such move has the times that it always had.
 11. Only a `Moment` ruler runs past midnight on clock times. That rule plays no part in reading or fitting any other type of time, unless its own `read_label` calls `Moment`'s.
 12. A `Moment` that's written with a space in place of its `T` is never read as two labels, and no fitted ruler looks like one.
@@ -45,4 +45,5 @@ None.
 - A clock time can carry a `Moment` ruler past the end of the year 9999, in reading and in fitting. A label there that needs its date can't be written.
 - A label that wouldn't read back takes no room, so the times just after it are tried, and named, too. A time that needs no label is fitted even if it couldn't have one.
 - In a refitted picture, an item or a lane that has another obstacle is still listed against my ruler, so "off the ruler" there means mine.
-- When a failure is narrowed to one lane, that lane is refitted by itself, and only if it needs to be.
+- When a failure is narrowed to one lane, that lane is refitted by itself, and only if it needs to be. The first difference is still worded as the whole picture lists it, so it may say "can't draw" of a result that's drawn below it.
+- The limit on cells is only for refitting. A picture under my own ruler has none.

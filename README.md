@@ -133,6 +133,8 @@ room | [a----)[b----------)---
 
 Items and lanes that have any other obstacle are listed below it, and play no part in the fit. If no ruler can be fitted, the picture keeps yours, and lists each result that has no column. `draw` never refits.
 
+The picture keeps your ruler in the same way if a refitted one would have more than 10,000,000 cells. That's the fitted ruler's columns, times the rows of lanes on both sides, not counting carets or comments. A failure that's narrowed to one lane counts only that lane's rows. `draw` and `fit` have no limit, and whether a comparison passes never depends on the size of its picture.
+
 **Your own type of time** can be fitted as it is, if these two hold. Each has an optional member of `Time` for when it doesn't, and tests/own_time.tests has examples.
 - `read_label` reads back what `label` writes, and that has no space, `~`, `#` or wide character. Otherwise, write the ruler's labels in `ruler_label`. If a label can be shorter when no break comes just before it, write that one in `ruler_label_without_break`. If two labels with one space between them could look like one time, refuse them in `problem_with_pair`.
 - `read_step` reads a round step. If it reads `1`, the step is chosen among `Int`'s round steps, and otherwise among the lengths from `1us` to `1w`, passing over any that it refuses. To choose among others, list them in `round_steps`, smallest first. Or give the step to `fit`, though a comparison can only be refitted with a round one. If the smallest is more than one tick, times can fall between its columns. `fit` then names them, and a comparison isn't refitted.
@@ -153,7 +155,7 @@ These are proved for the five types of time, with a legend of texts. Values of o
 | `lane(name)` returns the lane that has exactly that name. It fails only if there's none, and then gives the name. | |
 | `draw` fails exactly when a time has no column, a value has no letter, an item has no length, or a lane's name is bad or repeated. Its `times()` are all of the data's times that have no column, and no others. | Which names are bad, and the order of `times()`. |
 | `check` passes exactly when both sides can be drawn under your ruler, and each lane has the same items on both, as many times each. Inputs that you left out don't count. So refitting never changes whether it passes. `assert_matches` only returns on such a match. | That the diagram's own lanes can be drawn, which fails if a value is a NaN. That `assert_matches` does return on a match. |
-| A comparison is only refitted for a result that lacks nothing but a column. The earliest such time is chosen as the reason. | That it's refitted whenever it can be. |
+| A comparison is only refitted for a result that lacks nothing but a column. The earliest such time is chosen as the reason. | That it's refitted whenever it can be, unless it's too large, and counting its cells. |
 
 **Checked on every call:**
 - `draw` and `fit` read their own drawings back, and panic if that isn't the data that you gave, in order of time.

@@ -154,7 +154,8 @@ pub fn fit<T: Time, V: Equal + Copy + Owned + Shown>(
 
 // Draws `actual` beneath this diagram's lanes, points at the columns where they differ, and lists
 // each item that's missing, unexpected or can't be drawn. If a result only lacks a column, the
-// whole picture is drawn under a ruler that's fitted to both sides.
+// whole picture is drawn under a ruler that's fitted to both sides, unless it would then have more
+// than 10,000,000 cells.
 //
 // The order of lanes and of items doesn't matter, and a lane that only one side has counts as empty
 // on the other. `inputs` names the diagram's lanes that `actual` may leave out.

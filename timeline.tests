@@ -97,6 +97,16 @@ test "an excerpt of a refitted picture has its first difference, and refits just
     """
 }
 
+test "an excerpt is refitted if its own lane is small enough, though the whole picture isn't" {
+  diagram = parse<Int, Text>("1 | 0\nx | a", Legend([('a', "ant")]))
+  x = Lane { name: "x", events: List.filled_by(5000, at => ant(at)) }
+  actual = [x] + List.filled_by(1999, at => Lane<Int, Text> { name: "{at}" })
+  expect diagram.excerpt(actual, []).lines()[2..4] == [
+    "# x: can't draw ant at 1: 1 is off the ruler",
+    "# refitted, since the diagram has no column for 1",
+  ]
+}
+
 test "the check on each drawing notices a wrong time, value, name or ruler" {
   diagram = parse<Int, Text>("5 | 0\nx | -a-", Legend([('a', "ant"), ('b', "bee")]))
   expect diagram.legend.reads_back("5 | 0\nx | -a-", diagram.lanes)

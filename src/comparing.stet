@@ -30,8 +30,9 @@ fn Diagram.comparison<T: Time, V: Equal + Copy + Owned + Shown>(
 
   // The verdict always comes from the diagram's own ruler, which here lacks a column for a result.
   if actual.obstacles.any(obstacle => obstacle.problem.time() is not none)
-      and @refit(lanes) is some(refit) {
-    return Comparison { ..@compare_refitted(refit, lanes, inputs), is_match: false }
+      and @refit(lanes) is some(refit)
+      and @compare_refitted(refit, lanes, inputs) is some(refitted) {
+    return Comparison { ..refitted, is_match: false }
   }
 
   proof if expected.obstacles.is_empty() and actual.obstacles.is_empty() {

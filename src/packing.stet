@@ -12,15 +12,22 @@ fn needs_row_letter(mark: Mark, width: Size) -> Bool {
   mark.kind is :interval and last_column(mark, width) - first_column(mark) < 2
 }
 
-// A lane has at least one row, even if it's empty.
-fn pack_lane(marks: [Mark], width: Size) -> List<PackedRow> {
-  rows = pack_rows(marks.filter(mark => mark.kind is not :hold), '|', width)
-    + pack_rows(marks.filter(mark => mark.kind is :hold), '=', width)
-  if rows.is_empty() { [PackedRow { separator: '|' }] } else { rows }
+// A lane has at least one row, even if it's empty. Returns none if it needs more than `max_rows`.
+fn pack_lane(marks: [Mark], width: Size, max_rows: Int = Int.max_value()) -> List<PackedRow>? {
+  var rows = (try pack_rows(marks.filter(mark => mark.kind is not :hold), '|', width, max_rows))
+    + (try pack_rows(marks.filter(mark => mark.kind is :hold), '=', width, max_rows))
+  if rows.is_empty() { rows.push(PackedRow { separator: '|' }) }
+  if rows.size <= max_rows { rows } else { none }
 }
 
-// Goes from left to right, and puts each mark in the top row that has room for it.
-fn pack_rows(take marks: List<Mark>, separator: Char, width: Size) -> List<PackedRow> {
+// Goes from left to right, and puts each mark in the top row that has room for it. A mark may have
+// to look at every row, so this gives up as soon as there are more than `max_rows`.
+fn pack_rows(
+  take marks: List<Mark>,
+  separator: Char,
+  width: Size,
+  max_rows: Int,
+) -> List<PackedRow>? {
   marks.sort_by(mark => (first_column(mark), Int(mark.kind)))
   var rows = List<PackedRow>(), last_row = 0
   for index, mark in marks {
@@ -31,6 +38,7 @@ fn pack_rows(take marks: List<Mark>, separator: Char, width: Size) -> List<Packe
     top = if is_tie { last_row + 1 } else { 0 }
     last_row = top + (rows[top..].find_where(row => row.has_room(mark, width)) else rows.size - top)
     if last_row == rows.size { rows.push(PackedRow { separator }) }
+    if rows.size > max_rows { return none }
     edit row = rows[last_row]
     if needs_row_letter(mark, width) { row.letter = mark.value }
     row.marks.push(mark)

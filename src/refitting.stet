@@ -1,6 +1,9 @@
 // Draws a comparison under a fitted ruler, when the diagram's own has no column for a result.
 part of timeline
 
+// Each result can add both a row and some columns, so a picture can grow with their square.
+const max_refitted_cells = 10_000_000
+
 // `first` is the earliest time that called for this ruler. Each side's obstacles are those that no
 // ruler would remove, as the diagram's own ruler finds them.
 data Refit<T: Time> {
@@ -17,21 +20,33 @@ data Sifted<T: Time, V: Copy + Owned> {
   obstacles: List<Obstacle<T>> = [],
 }
 
+// Returns none if the picture would be too large.
 fn Diagram.compare_refitted<T: Time, V: Equal + Copy + Owned + Shown>(
   self,
   refit: Refit<T>,
   lanes: [Lane<T, V>],
   inputs: [Str],
-) -> Comparison {
+) -> Comparison? {
   refitted = Diagram { ruler: refit.ruler, legend: @legend, lanes: [] }
-  comparison = refitted.compare_placed(
-    Placement { lanes: refitted.place(@lanes).lanes, obstacles: refit.expected_obstacles },
-    Placement { lanes: refitted.place(lanes).lanes, obstacles: refit.actual_obstacles },
-    inputs,
-  )
+  expected = Placement { lanes: refitted.place(@lanes).lanes, obstacles: refit.expected_obstacles }
+  actual = Placement { lanes: refitted.place(lanes).lanes, obstacles: refit.actual_obstacles }
+  below = pair_up(expected.lanes, actual.lanes, inputs).map(((_, lane)) => lane)
+  if is_too_large(expected.lanes + below, refit.ruler.scale.width()) { return none }
 
+  comparison = refitted.compare_placed(expected, actual, inputs)
   reason = "refitted, since the diagram has no column for {refit.first.label()}"
   Comparison { ..comparison, picture: @ruler.line_up([:comment(reason)]) + comparison.picture }
+}
+
+// Stops at the first row that's over the limit, and paints nothing.
+fn is_too_large(lanes: [PlacedLane], width: Size) -> Bool {
+  var rows_left = max_refitted_cells / width
+  for lane in lanes {
+    rows = pack_lane(lane.marks, width, max_rows: rows_left) else return true
+    rows_left -= rows.size
+  }
+
+  false
 }
 
 // Returns none if no result is kept out of the picture just by its times, or if no ruler fits.
