@@ -1,4 +1,6 @@
 // Which difference a narrowed report calls the first.
+import /tests/helpers { Color, interval }
+import /tests/sketches { Sketch, lane_at }
 
 fn letters() -> Legend<Text> { Legend([('a', "A"), ('b', "B")]) }
 
@@ -28,4 +30,48 @@ test "it can be in any lane, and only that lane is drawn" {
 test "the whole picture's list keeps its order" {
   expect long_diagram("y | a").compare([faulty_x(1)]).lines().last_items(3)
     == ["# x: missing A at 1196", "# x: unexpected B at 1", "# y: missing A at 0"]
+}
+
+// Ranks a line of the whole picture's list by its words alone, such as "over (3, 8]" or "at -2".
+fn rank(line: Str) -> (Int, Int) {
+  if line.contains("can't draw the lane") { return (0, 0) }
+  item = line.cut_text(" over ").1.map(rest => rest[1..].cut(',').0)
+    else line.cut_text(" at ").1.map(rest => rest.cut(':').0)
+    else panic("each line names an item")
+  if item == "..." { (1, 0) } else { (2, item.to_int() else panic("it starts at a time")) }
+}
+
+type Sketches = List<Sketch> where it.size <= 4
+type Extra = nothing | backward_interval | bad_name | repeated_name
+
+test "no difference starts before the first, and none that ties with it is listed before it" (
+  drawn: [Sketches; 2],
+  results: [Sketches; 3],
+  is_on_ruler: Bool,
+) {
+  // Crimson has no letter, so it can only be among the results.
+  legend = Legend<Color>.new([('a', :amber), ('b', :blue)])
+  columns = [-2, 0, 2, 21, 23].list()
+  expected = List.filled_by(
+    2,
+    at => lane_at(columns, ["x", "y"][at], drawn[at].filter(each => each.color is not :crimson)),
+  )
+
+  diagram = parse<Int, Color>(parse<Int, Color>("2 | -2 ~ 21", legend).draw(expected), legend)
+  times: List<Int> = if is_on_ruler { columns } else { [-4, -2, 0, 1, 2, 10, 21, 30] }
+  var actual = List.filled_by(3, at => lane_at(times, ["z", "y", "x"][at], results[at]))
+  match each(Extra.all) {
+    :nothing => {}
+    :backward_interval => actual[1].intervals.push(interval(:closed(2), :open(-4), :amber))
+    :bad_name => actual.push(Lane { name: "a|b" })
+    :repeated_name => actual += [Lane<Int, Color> { name: "y" }, Lane { name: "" }]
+  }
+
+  picture = diagram.compare(actual)
+  listed = picture.lines().filter(line => line.contains(": "))
+  first = listed.first_where(line => listed.all(other => rank(line) <= rank(other))) else return
+  name = first[2..].cut(':').0
+  narrowed = Diagram { ..diagram, lanes: diagram.lanes.filter(lane => lane.name == name) }
+  expect diagram.excerpt(actual, []).cut_text("its lane:\n").1
+    == "{first}\n{narrowed.compare(actual.filter(lane => lane.name == name))}"
 }
