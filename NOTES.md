@@ -46,4 +46,5 @@ None.
 - A label that wouldn't read back takes no room, so the times just after it are tried, and named, too. A time that needs no label is fitted even if it couldn't have one.
 - In a refitted picture, an item or a lane that has another obstacle is still listed against my ruler, so "off the ruler" there means mine.
 - When a failure is narrowed to one lane, that lane is refitted by itself, and only if it needs to be. The first difference is still worded as the whole picture lists it, so it may say "can't draw" of a result that's drawn below it.
+- In choosing the first difference, an interval that leaves out its start ties with one that includes it. An item that ends before it starts still counts from its start.
 - The limit on cells is only for refitting. A picture under my own ruler has none.

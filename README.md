@@ -100,6 +100,8 @@ For any other type, such as beats or nanoseconds, give your own type the trait `
 | `diagram.check(actual, inputs)` | Fails with that picture, unless the results match |
 | `diagram.assert_matches(actual, inputs)` | Panics with it instead, which the test runner prints more readably. The runner only prints 2,000 bytes, so a longer picture is narrowed to the first difference and its lane |
 
+The first difference is the one whose item starts earliest, in any lane, whether it's missing, unexpected or can't be drawn. A lane whose name is bad or repeated comes before all of those, and then an interval that has no start. A tie goes to the one that the whole picture lists first.
+
 A comparison ignores the order of lanes and of items. A lane that you leave out counts as empty, unless it's named in `inputs`, which is optional. To draw or compare, the legend's values have to be printable (`Shown`).
 
 ## Fitting a ruler
@@ -163,7 +165,7 @@ These are proved for the five types of time, with a legend of texts. Values of o
 - With a `Time` of your own, a call panics if `to_ticks` and `from_ticks` don't undo each other for a time that it meets. Nothing checks that a later time has more ticks, so that's up to you.
 
 **Also only tested:**
-- All the text of a comparison: its rows, its carets, the lines above and below it, and what `assert_matches` prints.
+- All the text of a comparison: its rows, its carets, the lines above and below it, and what `assert_matches` prints, including which difference is the first.
 - What an error or an obstacle says.
 - The step and labels of a fitted or refitted ruler, when `fit` fails, and which times it names.
 - That the checks above never panic with the five types of time.

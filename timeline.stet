@@ -103,7 +103,8 @@ pub fn Diagram.draw<T: Time, V: Equal + Copy + Owned + Shown>(self, lanes: [Lane
   }
 
   placement = @place(lanes)
-  if not placement.obstacles.is_empty() { fail DrawError { obstacles: placement.obstacles } }
+  obstacles = placement.obstacles.map(each => each.obstacle)
+  if not obstacles.is_empty() { fail DrawError { obstacles } }
   empty_cells = @ruler.empty_cells()
   text = @ruler.line_up(
     [@ruler.paint()] + placement.lanes.flat_map(lane => paint_lane(lane, empty_cells))
@@ -198,7 +199,8 @@ pub fn Diagram.check<T: Time, V: Equal + Copy + Owned + Shown>(
 
 // Panics with the picture from `compare` unless `actual` is just what the diagram shows. Use this
 // in a test, since the test runner prints a panic line by line, and a failure as one escaped
-// string. If the picture is too long for the runner, this shows just the first lane that differs.
+// string. If the picture is too long for the runner, this shows just the lane that goes wrong
+// first.
 pub fn Diagram.assert_matches<T: Time, V: Equal + Copy + Owned + Shown>(
   self,
   actual: [Lane<T, V>],

@@ -4,6 +4,10 @@ fn place(lanes: [Lane<Int, Text>]) -> Placement<Int> {
   parse<Int, Text>("5 | 0 10 ~ 100", Legend([('a', "ant"), ('A', "ant")])).place(lanes)
 }
 
+fn obstacles_in(lanes: [Lane<Int, Text>]) -> List<Obstacle<Int>> {
+  place(lanes).obstacles.map(each => each.obstacle)
+}
+
 fn ant(at: Int) -> Event<Int, Text> { Event { at, value: "ant" } }
 
 test "an item gets the columns of its times, and the first letter of its value" {
@@ -14,11 +18,11 @@ test "an item gets the columns of its times, and the first letter of its value" 
 }
 
 test "every time that has no column is named, with where it falls" {
-  placement = place([
+  obstacles = obstacles_in([
     Lane { name: "x", events: [ant(7), ant(10), ant(50), ant(-5), ant(115)] },
     Lane { name: "y", intervals: [Interval { start: :open(1), end: :closed(7), value: "ant" }] },
   ])
-  error = DrawError { obstacles: placement.obstacles }
+  error = DrawError { obstacles }
   expect error.times() == [-5, 1, 7, 50, 115]
   expect "{error}" == """
     x: can't draw ant at 7: 7 falls between the columns at 5 and 10
@@ -43,21 +47,20 @@ test "a value with no letter, and a stretch with no length, are named too" {
     holds: [Hold { from: 0, until: none, value: "bee" }],
   }
 
-  obstacles = place([lane]).obstacles
+  obstacles = obstacles_in([lane])
   expect obstacles.map(obstacle => obstacle.problem) == [:no_length, :no_letter]
   expect obstacles[1].item == "bee held over [0, ...)"
 }
 
 test "a lane's name has to read back" {
   name = each("", " x", "a|b", "a=b", "#1", "x [a]", "[a]", "a\nb")
-  expect place([Lane { name }]).obstacles.map(each => each.problem) == [:bad_name]
-  expect place([Lane { name: "x" }, Lane { name: "x" }]).obstacles.map(each => each.problem)
+  expect obstacles_in([Lane { name }]).map(each => each.problem) == [:bad_name]
+  expect obstacles_in([Lane { name: "x" }, Lane { name: "x" }]).map(each => each.problem)
     == [:repeated_name]
 }
 
 test "a bad name doesn't hide its lane's times" {
-  expect DrawError { obstacles: place([Lane { name: "", events: [ant(7)] }]).obstacles }.times()
-    == [7]
+  expect DrawError { obstacles: obstacles_in([Lane { name: "", events: [ant(7)] }]) }.times() == [7]
 }
 
 test "an excerpt has the first difference, and just its lane" {
@@ -80,8 +83,14 @@ test "an excerpt has the first difference, and just its lane" {
 
 test "an excerpt of a refitted picture has its first difference, and refits just that lane" {
   diagram = parse<Int, Text>("5 | 0\nx | a--\ny | -a-\nz | --a", Legend([('a', "ant")]))
-  actual = [Lane { name: "y", events: [ant(5), ant(7)] }, Lane { name: "z", events: [ant(-1)] }]
-  expect diagram.excerpt(actual, ["x"]) == """
+  y = Lane { name: "y", events: [ant(5), ant(7)] }
+  expect diagram.excerpt([y, Lane { name: "z", events: [ant(-1)] }], ["x"]).lines()[2..5] == [
+    "# z: unexpected ant at -1",
+    "# refitted, since the diagram has no column for -1",
+    "1 | -1         10",
+  ]
+
+  expect diagram.excerpt([y, Lane { name: "z", events: [ant(99)] }], ["x"]) == """
     # The whole picture is too long to print here, but `compare` returns it.
     # This is the first difference, and then its lane:
     # y: unexpected ant at 7

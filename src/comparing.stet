@@ -7,8 +7,15 @@ import ./matching { surplus }
 data Difference { missing: List<Mark>, unexpected: List<Mark> }
 
 // There's a note for each item that differs or couldn't be drawn.
-data Comparison { is_match: Bool, picture: Text, notes: List<Note> }
-data Note { lane: Text, text: Text }
+data Comparison<T: Time> { is_match: Bool, picture: Text, notes: List<Note<T>> }
+
+// `start` is that of the note's item, or none if the fault is in its lane's name.
+data Note<T: Time> { lane: Text, text: Text, start: Bound<T>? }
+
+// Puts a fault in a lane's name first, and then orders items by their starts.
+fn Note.start_key(self) -> (Bool, (Bool, Int)) {
+  if @start is some(start) { (true, start.start_key()) } else { (false, (false, 0)) }
+}
 
 fn difference(expected: [Mark], actual: [Mark]) -> Difference {
   // Nothing is reported just when each mark is there as many times as it was expected.
@@ -22,14 +29,14 @@ fn Diagram.comparison<T: Time, V: Equal + Copy + Owned + Shown>(
   self,
   lanes: [Lane<T, V>],
   inputs: [Str],
-) -> Comparison {
+) -> Comparison<T> {
   claim result.is_match == (@can_draw(@lanes) and @can_draw(lanes) and @shows(lanes, inputs))
 
   expected = @place(@lanes)
   actual = @place(lanes)
 
   // The verdict always comes from the diagram's own ruler, which here lacks a column for a result.
-  if actual.obstacles.any(obstacle => obstacle.problem.time() is not none)
+  if actual.obstacles.any(each => each.obstacle.problem.time() is not none)
       and @refit(lanes) is some(refit)
       and @compare_refitted(refit, lanes, inputs) is some(refitted) {
     return Comparison { ..refitted, is_match: false }
@@ -48,7 +55,7 @@ fn Diagram.compare_placed<T: Time, V: Equal + Copy + Owned + Shown>(
   expected: Placement<T>,
   actual: Placement<T>,
   inputs: [Str],
-) -> Comparison {
+) -> Comparison<T> {
   proved require has_distinct_names(expected.lanes) and has_distinct_names(actual.lanes)
   claim result.is_match
     == (expected.obstacles.is_empty()
@@ -56,7 +63,7 @@ fn Diagram.compare_placed<T: Time, V: Equal + Copy + Owned + Shown>(
       and marks_agree(expected.lanes, actual.lanes, inputs))
 
   empty_cells = @ruler.empty_cells()
-  var rows: List<PaintedRow> = [@ruler.paint(), :comment("expected")], notes = List<Note>()
+  var rows: List<PaintedRow> = [@ruler.paint(), :comment("expected")], notes = List<Note<T>>()
   for lane in expected.lanes { rows.append(paint_lane(lane, empty_cells)) }
   rows.push(:comment("actual"))
   pairs = pair_up(expected.lanes, actual.lanes, inputs)
@@ -72,22 +79,23 @@ fn Diagram.compare_placed<T: Time, V: Equal + Copy + Owned + Shown>(
   }
 
   // The diagram's own lanes only have obstacles if a value isn't equal to itself, as with a NaN.
-  for obstacle in expected.obstacles + actual.obstacles {
-    notes.push(Note { lane: obstacle.lane, text: "{obstacle}" })
+  for TimedObstacle { obstacle, start } in expected.obstacles + actual.obstacles {
+    notes.push(Note { lane: obstacle.lane, text: "{obstacle}", start })
   }
 
   for note in notes { rows.push(:comment(note.text)) }
   Comparison { is_match: notes.is_empty(), picture: @ruler.line_up(rows), notes }
 }
 
-// Draws just the first lane that differs. Its first note goes on top, in case even this is cut
-// short.
+// Draws just the lane of the difference that starts earliest, or is listed first among those that
+// tie. Its note goes on top, in case even this is cut short.
 fn Diagram.excerpt<T: Time, V: Equal + Copy + Owned + Shown>(
   self,
   actual: [Lane<T, V>],
   inputs: [Str],
 ) -> Text {
-  first = @comparison(actual, inputs).notes.first() else panic("an excerpt is of a mismatch")
+  notes = @comparison(actual, inputs).notes
+  first = notes.min_by(note => note.start_key()) else panic("an excerpt is of a mismatch")
   narrowed = Diagram { ..self, lanes: @lanes.filter(lane => lane.name == first.lane) }
   @ruler.line_up([
     :comment("The whole picture is too long to print here, but `compare` returns it."),
@@ -187,11 +195,11 @@ fn Diagram.note<T: Time, V: Equal + Copy + Owned + Shown>(
   lane: Str,
   fault: Str,
   mark: Mark,
-) -> Note {
+) -> Note<T> {
   value = @legend.values.get(mark.value) else panic("a mark's letter is from the legend")
   start = @ruler.bound_at(mark.start)
   item = Item { kind: mark.kind, start, end: @ruler.bound_at(mark.end), value }
-  Note { lane, text: "{lane}: {fault} {item.describe()}" }
+  Note { lane, text: "{lane}: {fault} {item.describe()}", start }
 }
 
 fn Ruler.bound_at(self, bound: Bound<Int>) -> Bound<T> {

@@ -122,17 +122,17 @@ fn Legend.obstacles_in<V: Equal + Copy + Owned + Shown, T: Time>(
   lanes: [Lane<T, V>],
   problem_at: fn(T) -> DrawProblem<T>?,
 ) -> List<Obstacle<T>> {
-  var obstacles = List<Obstacle<T>>(), names = Set<Text>()
+  var obstacles = List<TimedObstacle<T>>(), names = Set<Text>()
   for lane in lanes {
     _ = admit_name(lane.name, edit names, edit obstacles)
     for item in lane.items() {
       for problem in item.times().filter_map(at => problem_at(at)) + @problems_with(item) {
-        obstacles.push(Obstacle { lane: lane.name, item: item.describe(), problem })
+        obstacles.push(item.obstacle(lane.name, problem))
       }
     }
   }
 
-  obstacles
+  obstacles.map(each => each.obstacle)
 }
 
 // What would keep the item from being drawn under any ruler.

@@ -11,8 +11,11 @@ type Mark = Item<Int, Char>
 
 data PlacedLane { name: Text, marks: List<Mark> }
 
+// `start` is that of the obstacle's item, or none if the fault is in its lane's name.
+data TimedObstacle<T: Time> { obstacle: Obstacle<T>, start: Bound<T>? }
+
 // Every item that was given is among the marks, or else it or its lane has an obstacle.
-data Placement<T: Time> { lanes: List<PlacedLane> = [], obstacles: List<Obstacle<T>> = [] }
+data Placement<T: Time> { lanes: List<PlacedLane> = [], obstacles: List<TimedObstacle<T>> = [] }
 
 fn Lane.items(self) -> List<Item<T, V>> {
   claim identical(result, items_of(self))
@@ -47,7 +50,7 @@ fn Diagram.place<T: Time, V: Equal + Copy + Owned + Shown>(
   claim if result.obstacles.is_empty() { @are_placed(result.lanes, lanes) }
   claim has_distinct_names(result.lanes)
   claim every at: T {
-    names_time(result.obstacles, at)
+    blames_time(result.obstacles, at)
       == (not @ruler.has_column(at) and any lane in lanes { lane.has_time(at) })
   }
 
@@ -62,7 +65,7 @@ fn Diagram.place<T: Time, V: Equal + Copy + Owned + Shown>(
     }
 
     invariant every at: T {
-      names_time(placement.obstacles, at)
+      blames_time(placement.obstacles, at)
         == (not @ruler.has_column(at) and any each in lanes[..done] { each.has_time(at) })
     }
 
@@ -79,14 +82,14 @@ fn Diagram.place_items<T: Time, V: Equal + Copy + Owned + Shown>(
   self,
   lane: Str,
   items: [Item<T, V>],
-  edit obstacles: List<Obstacle<T>>,
+  edit obstacles: List<TimedObstacle<T>>,
 ) -> List<Mark> {
   proved require every item in items { item.kind is not :event or identical(item.start, item.end) }
   claim obstacles.is_empty() == ((old obstacles).is_empty() and every item in items { @fits(item) })
   claim if obstacles.is_empty() { @are_marks(result, items) }
   claim every at: T {
-    names_time(obstacles, at)
-      == (names_time(old obstacles, at)
+    blames_time(obstacles, at)
+      == (blames_time(old obstacles, at)
         or (not @ruler.has_column(at) and any item in items { item.has_time(at) }))
   }
 
@@ -98,11 +101,11 @@ fn Diagram.place_items<T: Time, V: Equal + Copy + Owned + Shown>(
     for count, problem in problems {
       invariant obstacles.size == before.size + count
       invariant every at: T {
-        names_time(obstacles, at)
-          == (names_time(before, at) or any each in problems[..count] { each.time() == at })
+        blames_time(obstacles, at)
+          == (blames_time(before, at) or any each in problems[..count] { each.time() == at })
       }
 
-      obstacles.push(Obstacle { lane, item: item.describe(), problem })
+      obstacles.push(item.obstacle(lane, problem))
     }
   }
 
@@ -187,11 +190,12 @@ fn Ruler.column_of(self, at: T) -> Size fails DrawProblem<T> {
 fn admit_name<T: Time>(
   name: Str,
   edit taken: Set<Text>,
-  edit obstacles: List<Obstacle<T>>,
+  edit obstacles: List<TimedObstacle<T>>,
 ) -> Bool {
   found = problem_with_name<T>(name, taken)
   if found is some(problem) {
-    obstacles.push(Obstacle { lane: name, item: "the lane", problem })
+    obstacle = Obstacle { lane: name, item: "the lane", problem }
+    obstacles.push(TimedObstacle { obstacle, start: none })
   }
 
   taken.add(name)
@@ -212,6 +216,14 @@ fn is_lane_name(name: Str) -> Bool {
 
 fn is_margin_text(text: Str) -> Bool {
   text.chars.all(char => char is not '|' | '=' | '#' and not char.is_unsafe_to_print())
+}
+
+fn Item.obstacle<T: Time, V: Copy + Owned + Shown>(
+  self,
+  lane: Str,
+  problem: DrawProblem<T>,
+) -> TimedObstacle<T> {
+  TimedObstacle { obstacle: Obstacle { lane, item: @describe(), problem }, start: @start }
 }
 
 fn Item.describe<T: Time, V: Copy + Owned + Shown>(self) -> Text {

@@ -9,15 +9,15 @@ const max_refitted_cells = 10_000_000
 data Refit<T: Time> {
   ruler: Ruler<T>,
   first: T,
-  expected_obstacles: List<Obstacle<T>>,
-  actual_obstacles: List<Obstacle<T>>,
+  expected_obstacles: List<TimedObstacle<T>>,
+  actual_obstacles: List<TimedObstacle<T>>,
 }
 
 // `items` lack nothing, unless it's a column. `obstacles` are those of all the other items and
 // lanes.
 data Sifted<T: Time, V: Copy + Owned> {
   items: List<Item<T, V>> = [],
-  obstacles: List<Obstacle<T>> = [],
+  obstacles: List<TimedObstacle<T>> = [],
 }
 
 // Returns none if the picture would be too large.
@@ -26,7 +26,7 @@ fn Diagram.compare_refitted<T: Time, V: Equal + Copy + Owned + Shown>(
   refit: Refit<T>,
   lanes: [Lane<T, V>],
   inputs: [Str],
-) -> Comparison? {
+) -> Comparison<T>? {
   refitted = Diagram { ruler: refit.ruler, legend: @legend, lanes: [] }
   expected = Placement { lanes: refitted.place(@lanes).lanes, obstacles: refit.expected_obstacles }
   actual = Placement { lanes: refitted.place(lanes).lanes, obstacles: refit.actual_obstacles }
