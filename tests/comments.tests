@@ -1,5 +1,5 @@
 // A `#` begins a comment if it stands alone, and is refused anywhere else outside one.
-import timeline { ParseError }
+import timeline { Lane, ParseError }
 import unicode
 import ./helpers { chars_where, event, parse, refusal }
 
@@ -70,12 +70,44 @@ test "any white space sets a `#` apart, and no other character does" {
   for char in chars_where(char => char <= '\u{3100}' or unicode.is_default_ignorable(char)) {
     if char.is_space() {
       expect parse("1 | 0\nx | a #{char}\n").lane("x").events == [event(0, :amber)]
-
-      // Some spaces can't be in a row, but that's no fault of the `#`.
-      expect refusal("1 | 0\nx | a{char}# b") == refusal("1 | 0\nx | a{char}")
+      expect parse("1 | 0\nx | a{char}# b").lane("x").events == [event(0, :amber)]
     } else if char != '#' {
       expect stray_hash_in("1 | 0\nx | a #{char}b") == (2, 7)
       expect stray_hash_in("1 | 0\nx | a{char}# b") == (2, unicode.display_width("x | a{char}") + 1)
+    }
+  }
+}
+
+test "a full-width or no-break space is dropped before a comment, and at the end of a line" {
+  text = each(
+    "1 | 0\n\u{3000}# note\nx | a--b",
+    "1 | 0\nx | a--b\u{3000}# note",
+    "1 | 0\u{a0}# note\nx | a--b",
+    "1 | 0\n\u{3000}\nx | a--b\u{3000}",
+  )
+
+  expect parse(text).lanes == [Lane { name: "x", events: [event(0, :amber), event(3, :blue)] }]
+}
+
+test "it's still refused among marks, and a space with no width doesn't set a `#` apart" {
+  expect refusal("1 | 0\nx | a\u{3000}b") == "line 2, column 6: U+3000 isn't one column wide"
+  expect stray_hash_in("1 | 0\nx | a--b\u{200b}# note") == (2, 9)
+}
+
+test "any white space can end any line, and only the ordinary one can be among marks or labels" {
+  plain = parse(lines.join("\n"))
+  for space in chars_where(char => char.is_space() and char != '\n') {
+    for index, line in lines {
+      for end in ["_", "_ _", " _ ", "_# note", " __ #_note_"] {
+        diagram = parse(with_line(index, line + end.replace("_", "{space}")))
+        expect diagram.lanes == plain.lanes and diagram.draw([]) == plain.draw([])
+        for column in 0..20 { expect diagram.time_at(column) == plain.time_at(column) }
+      }
+    }
+
+    if space == ' ' { continue }
+    for text in ["1 | 0{space}2", "1 | 0\nx | a{space}b", "1 | 0\nx |{space}a # note"] {
+      expect refusal(text).ends_with("U+{Int(space).hex(4).upper_ascii()} isn't one column wide")
     }
   }
 }
