@@ -50,7 +50,7 @@ demo/main.stet is a whole program, and demo/expected.txt is what it prints.
 ## The notation
 Each line has a margin, a separator and one character for each column. The separators have to line up. Tabs are refused, and so are wide characters outside the margin.
 
-**A comment** begins with a `#` that has white space, or the edge of the line, on each side. Any other `#` outside a comment is refused, so it can't be a letter or part of a name. But a `#` that stands alone among marks does begin a comment, so `a  #  b` has no `b`.
+**A comment** begins with a `#` that has white space, or the edge of the line, on each side. Any other `#` outside a comment is refused, so it can't be a letter or part of a name. But a `#` that stands alone among marks does begin a comment, so `a  #  b` has no `b`. Any Unicode white space just before a comment, or at the end of a line, is dropped, and a line of nothing else is blank. Among marks or labels, only the ordinary space is allowed.
 
 **The ruler** is the first line. A label gives its time to the column of its first character, and each column is one step after the last. Write the step in the margin, or leave it out if two labels show it. A `~` begins a break, and the columns from there to the next label have no time. The step is the same after a break. The ruler reaches as far right as the longest line, not counting a `>` at its end.
 
@@ -153,7 +153,7 @@ These are proved for the five types of time, with a legend of texts. Values of o
 | Marks in the same column of the screen have the ruler's time for that column, in every lane. | |
 | If a diagram is accepted, each lane has just the events, intervals and held values that its rows show. No line or mark is ignored, unless it's in a comment. | Reading a name and a letter from a margin, and putting items in order of time. |
 | A legend is accepted exactly when its letters are distinct, one column wide and not notation. | That each letter has the value that you gave it, and can be read and drawn wherever a letter can be. |
-| A line's characters are allowed exactly when it has a separator, no `#` outside its comment, nothing unsafe to print (such as a tab) in its margin, and only characters one column wide after that. Its comment and any ASCII white space at its end are dropped first, and a line with nothing left is skipped. | |
+| A line's characters are allowed exactly when it has a separator, no `#` outside its comment, nothing unsafe to print (such as a tab) in its margin, and only characters one column wide after that. Its comment and any Unicode white space at its end are dropped first, and a line with nothing left is skipped. | |
 | `lane(name)` returns the lane that has exactly that name. It fails only if there's none, and then gives the name. | |
 | `draw` fails exactly when a time has no column, a value has no letter, an item has no length, or a lane's name is bad or repeated. Its `times()` are all of the data's times that have no column, and no others. | Which names are bad, and the order of `times()`. |
 | `check` passes exactly when both sides can be drawn under your ruler, and each lane has the same items on both, as many times each. Inputs that you left out don't count. So refitting never changes whether it passes. `assert_matches` only returns on such a match. | That the diagram's own lanes can be drawn, which fails if a value is a NaN. That `assert_matches` does return on a match. |
@@ -172,4 +172,4 @@ These are proved for the five types of time, with a legend of texts. Values of o
 
 The tests generate rulers in all five types of time, and read rows and draw generated data beneath them. They check verdicts and fitted rulers against plain models, read both sides back from refitted pictures, draw every pair of kinds of item, read every row of up to five columns, try every character that can be a letter, and run diagrams of about a megabyte.
 
-The claims are on `parse`, `lane`, `draw`, `fit` and `check` in timeline.stet, on `refit` in src/refitting.stet, on `read_lines` in src/lines.stet, on `Legend.new` in src/legend.stet, on `Moment`'s `read_label` in src/times.stet, and in proved.stet. Their terms are defined beside them, and in src/ruler_meaning.stet, src/row_meaning.stet, src/drawable.stet and src/sameness.stet.
+The claims are on `parse`, `lane`, `draw`, `fit` and `check` in timeline.stet, on `refit` in src/refitting.stet, on `read_lines` and `trim_line_end` in src/lines.stet, on `Legend.new` in src/legend.stet, on `Moment`'s `read_label` in src/times.stet, and in proved.stet. Their terms are defined beside them, and in src/ruler_meaning.stet, src/row_meaning.stet, src/drawable.stet and src/sameness.stet.

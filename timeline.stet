@@ -13,7 +13,8 @@ part src/data, src/times, src/legend
 part src/parse_errors, src/lines, src/ruler, src/rows
 part src/draw_errors, src/placing, src/packing, src/painting, src/comparing
 part src/fit_errors, src/grid, src/fitting, src/refitting
-part src/ruler_meaning, src/row_meaning, src/drawable, src/sameness, proofs/marks, proofs/rows
+part src/ruler_meaning, src/row_meaning, src/drawable, src/sameness
+part proofs/marks, proofs/rows, proofs/text
 
 // A drawing that has been read.
 pub type Diagram<T: Time, V: Equal + Copy + Owned> {

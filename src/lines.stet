@@ -49,7 +49,7 @@ fn read_content(number: Int, line: Str) -> Str fails ParseError {
   claim succeeds == not content_of(line).has('#')
   claim if succeeds { result == content_of(line) }
 
-  (before, some(after)) = line.cut('#') else return line.trim_end()
+  (before, some(after)) = line.cut('#') else return trim_line_end(line)
   is_alone = is_gap(before.char_list().last()) and is_gap(after.char_list().first())
 
   // Only the first `#` matters, since either the rest are in its comment or the line is refused.
@@ -63,7 +63,21 @@ fn read_content(number: Int, line: Str) -> Str fails ParseError {
     fail ParseError { line: number, column, problem: :stray_hash }
   }
 
-  before.trim_end()
+  trim_line_end(before)
+}
+
+// `trim_end` only knows ASCII's white space.
+fn trim_line_end(line: Str) -> Str {
+  // It drops all of the white space at the end, and nothing else.
+  claim line.starts_with(result)
+  claim every char in line[result.size..].char_list() { char.is_space() }
+  claim if result.char_list().last() is some(char) { not char.is_space() }
+  claim result.has('#') == line.has('#')
+
+  (kept, dropped) = unicode.split_suffix_where(line, char => char.is_space())
+  proof ends_with_char(kept)
+  proof hash_is_a_char(dropped)
+  kept
 }
 
 // `neighbor` is none at the edge of the line.
@@ -134,10 +148,10 @@ fn text_of(cells: [Char]) -> Text {
   text
 }
 
-// All of the line up to its comment, if it has one.
-spec fn content_of(line: Str) -> [u8] {
+// All of the line up to its comment, if it has one, but for any white space at the end.
+spec fn content_of(line: Str) -> Str {
   comment = range_list(0, line.size).find_where(at => stands_alone(line, at))
-  line[..comment else line.size].trim_end()
+  trim_line_end(line[..comment else line.size])
 }
 
 // There's a `#` here, with white space or the edge of the line on each side.
