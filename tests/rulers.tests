@@ -69,6 +69,21 @@ test "time can't stand still or go back" {
   expect parse<Int>(each("0 | 5", "-1 | 5", "x | 5")) fails ParseError { problem: :bad_step(_), .. }
 }
 
+const too_early = "this label has to be later than every column to its left"
+
+test "a label that's too early after a break is told what time the columns reach" {
+  expect refusal<Moment>("1h | 2027-03-01T22:00 ~ 06:00")
+    == "line 1, column 25: {too_early}, and those reach 2027-03-02T14:00"
+  expect refusal<Int>("10 | 100 ~ 130") == "line 1, column 12: {too_early}, and those reach 130"
+  expect refusal<Int>("10 | 100 ~ 131") == "accepted"
+}
+
+test "it isn't if the last column before the break has no time, or if there's no break" {
+  expect refusal<TimeOfDay>("1h | 22:00 ~ 23:00") == "line 1, column 14: {too_early}"
+  expect refusal<Int>("| 5 3") == "line 1, column 5: {too_early}"
+  expect refusal<Int>("| 0 ~ 5 3") == "line 1, column 9: {too_early}"
+}
+
 test "a step is never guessed or rounded" {
   expect parse<Int>(each("| 0", "| 0 ~ 9")) fails ParseError { problem: :missing_step, .. }
   expect parse<Duration>("| 0  1s") fails ParseError { problem: :uneven_step, .. }
