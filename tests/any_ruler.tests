@@ -2,7 +2,7 @@
 import time { Date, TimeOfDay }
 import timeline { Diagram, DrawError, DrawProblem, Event, Hold, Interval, Lane, ParseError }
 import ./helpers { Color, colors }
-import ./plans { Counted, Plan, label, write_ruler }
+import ./plans { Counted, Few, Plan, label, write_ruler }
 import ./sketches { Sketch, in_order, lane_at }
 
 fn parse<T: Counted>(text: Str) -> Diagram<T, Color> { timeline.parse<T, Color>(text, colors()) }
@@ -50,6 +50,41 @@ test "a label that's out by the smallest unit is refused" (plan: Plan, is_late: 
   check_wrong_label<TimeOfDay>(plan, error)
   check_wrong_label<Date>(plan, error)
   check_wrong_label<Moment>(plan, error)
+}
+
+// Ends the ruler with one more break, which has `spaces` before it, and one more label.
+fn check_early_label<T: Counted>(plan: Plan, spaces: Few, skip: Str) {
+  ruler = write_ruler<T>(plan)
+  some(some(last)) = ruler.counts.last() else panic("a label's columns are counted")
+  reached = last + spaces * T.steps()[plan.step]
+  before = ruler.labels + " ".repeat(spaces) + skip
+  reach = T.at(reached).map(at => ", and those reach {at.label()}") else ""
+  column = 22 + plan.indent + before.char_count()
+  for count in [T.starts()[plan.start], last, reached, reached + 1] {
+    if T.at(count) is none { continue }
+    text = ruler.line(ruler.margin, '|', before + label<T>(plan, count, none))
+    _ = parse<T>(text) catch error {
+      expect count <= reached
+      expect "{error}"
+        == "line 1, column {column}: "
+          + "this label has to be later than every column to its left{reach}"
+      continue
+    }
+
+    expect count > reached
+  }
+}
+
+test "a label that's too early after a break is told just the time that it has to pass" (
+  plan: Plan,
+  spaces: Few,
+) {
+  skip = each("~", "~ ", "~~ ~  ")
+  check_early_label<Int>(plan, spaces, skip)
+  check_early_label<Duration>(plan, spaces, skip)
+  check_early_label<TimeOfDay>(plan, spaces, skip)
+  check_early_label<Date>(plan, spaces, skip)
+  check_early_label<Moment>(plan, spaces, skip)
 }
 
 // Puts an event, an interval and a held value in the same two columns, each in a lane of its own.
