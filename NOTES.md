@@ -30,7 +30,6 @@ None.
 - An invisible, private-use or unassigned character doesn't count as one column wide, and nor does any space but the ordinary one. So it can't be a letter.
 - Any Unicode space pads a margin, such as a full-width or no-break one. A margin that shows nothing continues the lane above.
 - A space in a row is the same as a dash, except that a held value carries on through spaces in a break, and that only spaces can come before a `<` or after a `>`. A `~` is only allowed in a column that has no time.
-- The columns under a label's own characters count as usual, so a break can't begin until after them.
 - A label or a step that's finer than its type is refused, and never rounded.
 - A `TimeOfDay` ruler has no times from midnight on, so there's no 24:00. A `Moment` label can't have an offset from UTC.
 - A `Moment`'s clock time takes its day from the label before it, and never from its column. So it's refused if the scale puts it more than a day after that label, or if it follows a break and the columns before the break have already passed it.

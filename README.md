@@ -54,6 +54,8 @@ Each line has a margin, a separator and one character for each column. The separ
 
 **The ruler** is the first line. A label gives its time to the column of its first character, and each column is one step after the last. Write the step in the margin, or leave it out if two labels show it. A `~` begins a break, and the columns from there to the next label have no time. The step is the same after a break. The ruler reaches as far right as the longest line, not counting a `>` at its end.
 
+A label after a break has to be later than every column before the break, including those under the label before it and the spaces up to the `~`. So `10 | 100 ~ 130` is refused, since `100` and its space take four columns, which reach 130. The error gives that time, if the column has one. A night shift of `1h | 2027-03-01T22:00 ~ 06:00` is refused in the same way, since its columns reach 14:00 on March 2. Use a smaller step, such as `15m`, or leave out the break and the label, since the ruler already has a column for that time.
+
 | Type of time | Labels | Steps |
 |-|-|-|
 | `Int` | `0`, `-5` | `1`, `10` |

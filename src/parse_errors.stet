@@ -16,7 +16,7 @@ pub type ParseProblem =
   | missing_step
   | uneven_step
   | off_scale(Text?)  // The time that the scale gives the label's column, if its type has one.
-  | not_later
+  | not_later(Text?)  // After a break, the time of the last column before it, if that has one.
   | stray_break
   | misaligned
   | missing_name
@@ -49,7 +49,9 @@ ParseProblem is Shown {
       :uneven_step => "the time since the last label doesn't divide evenly among the columns"
       :off_scale(some(expected)) => "this label contradicts the scale, which puts {expected} here"
       :off_scale(none) => "this label contradicts the scale, which has run out of times by here"
-      :not_later => "this label has to be later than every column to its left"
+      :not_later(none) => "this label has to be later than every column to its left"
+      :not_later(some(reached)) =>
+        "this label has to be later than every column to its left, and those reach {reached}"
       :stray_break => "a break has to be between two labels"
       :misaligned => "this has to be directly below the ruler's `|`"
       :missing_name => "the first lane needs a name"

@@ -35,7 +35,7 @@ fn read_ruler<T: Time>(line: Line, cell_count: Int) -> Ruler<T> fails ParseError
   ruled = Scale.new(signs[origin..], step) catch contradiction {
     fail line.error(origin + contradiction.column, match contradiction.kind {
       :off_scale(tick) => :off_scale(time_of<T>(tick).map(at => at.label()))
-      :not_later => :not_later
+      :not_later(tick) => :not_later(time_of<T>(tick).map(at => at.label()))
     })
   }
 
@@ -156,7 +156,7 @@ fn infer_step(line: Line, signs: [Sign]) -> Step fails ParseError {
     if previous is some((left, earlier)) {
       elapsed = i128(tick) - earlier
       prove scale.span(signs, left, cell) == elapsed
-      if elapsed <= 0 { fail line.error(cell, :not_later) }
+      if elapsed <= 0 { fail line.error(cell, :not_later(none)) }
       if elapsed % (cell - left) != 0 { fail line.error(cell, :uneven_step) }
       return Step.of(elapsed / (cell - left)) else fail line.error(cell, :off_scale(none))
     }

@@ -21,8 +21,9 @@ pub type Place = on(Size) | between(i128, i128) | in_break(i128, i128) | before_
 // A label that contradicts the columns to its left.
 pub data Contradiction { column: Size, kind: ContradictionKind }
 
-// `off_scale` holds the tick that the label should have. `not_later` is for one after a break.
-pub type ContradictionKind = off_scale(i128) | not_later
+// `off_scale` holds the tick that the label should have. `not_later` is for one after a break, and
+// holds the tick of the last column before it.
+pub type ContradictionKind = off_scale(i128) | not_later(i128)
 
 // Lays out a ruler that has one sign for each column.
 pub fn Scale.new(signs: [Sign], step: Step) -> Scale fails Contradiction {
@@ -56,7 +57,7 @@ pub fn Scale.new(signs: [Sign], step: Step) -> Scale fails Contradiction {
           fail Contradiction { column, kind: :off_scale(last.tick + step) }
         }
 
-        if tick <= last.tick { fail Contradiction { column, kind: :not_later } }
+        if tick <= last.tick { fail Contradiction { column, kind: :not_later(last.tick) } }
 
         Column { tick, has_time: true }
       }

@@ -29,7 +29,7 @@ test "a label that's off the scale is refused" {
 test "a break can't go back, or stand still" {
   expect Scale.new([:label(0), :blank, :skip, :label(each(5, 3, -1))], 5) fails Contradiction {
     column: 3,
-    kind: :not_later,
+    kind: :not_later(5),
   }
 }
 

@@ -57,7 +57,7 @@ test "the first label still needs its date, and a time of day still ends at midn
   }
 
   expect parse<TimeOfDay>(each("1m | 22:00 ~ 06:00", "1m | 22:00 ~ 22:00")) fails ParseError {
-    problem: :not_later,
+    problem: :not_later(some("22:05")),
     ..,
   }
 }
@@ -81,7 +81,7 @@ test after {
 test "a label that has a date never moves, and nor does a clock time that the columns have passed" {
   label = each("2027-03-01T06:00", "2027-03-01T22:00", "2027-03-01", "23:00", "06:00")
   expect parse<Moment>("1h | 2027-03-01T22:00 ~ {label}") fails ParseError {
-    problem: :not_later,
+    problem: :not_later(some("2027-03-02T14:00")),
     ..,
   }
 }

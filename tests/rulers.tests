@@ -62,7 +62,7 @@ test "a label that contradicts the scale is refused, with the time that belongs 
 test "time can't stand still or go back" {
   // The last has a column at 3, just before its break.
   expect parse<Int>(each("| 5 5", "| 5 3", "| 0 2 ~ 1", "| 0 2 ~ 3")) fails ParseError {
-    problem: :not_later,
+    problem: :not_later(_),
     ..,
   }
 
