@@ -7,19 +7,10 @@ proof fn ends_with_char(text: Str) {
       text.char_list().last() is some(char) and Int(char) == utf8_point(text, at)
     }
   } by {
-    if utf8_whole(text, at) and at + utf8_width(text[at]) == text.size {
-      utf8_chars_cut(text, at)
-      prove utf8_chars(text.bytes[at..]) == [utf8_point(text, at)]
-    }
+    if utf8_whole(text, at) and at + utf8_width(text[at]) == text.size { utf8_chars_cut(text, at) }
   }
 }
 
 proof fn hash_is_a_char(text: Str) {
   claim if text.has('#') { text.char_list().has('#') }
-
-  if text.find('#') is some(at) {
-    utf8_chars_cut(text, at)
-    prove utf8_chars(text.bytes[at..])[0] == 35
-    prove text.char_list()[utf8_chars(text.bytes[..at]).size] == '#'
-  }
 }
