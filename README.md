@@ -143,6 +143,13 @@ The picture keeps your ruler in the same way if a refitted one would have more t
 - `read_label` reads back what `label` writes, and that has no space, `~`, `#` or wide character. Otherwise, write the ruler's labels in `ruler_label`. If a label can be shorter when no break comes just before it, write that one in `ruler_label_without_break`. If two labels with one space between them could look like one time, refuse them in `problem_with_pair`.
 - `read_step` reads a round step. If it reads `1`, the step is chosen among `Int`'s round steps, and otherwise among the lengths from `1us` to `1w`, passing over any that it refuses. To choose among others, list them in `round_steps`, smallest first. Or give the step to `fit`, though a comparison can only be refitted with a round one. If the smallest is more than one tick, times can fall between its columns. `fit` then names them, and a comparison isn't refitted.
 
+## Limits
+- A lane named `# of jobs` is a comment, since its `#` stands alone. The diagram then has no such lane, so a result that lacks it passes.
+- Commenting out a lane's first row gives its other rows to the lane above, since they have no name of their own.
+- Intervals of one value that swap their ends, such as [0, 4) and [2, 6) for [0, 6) and [2, 4), differ with no carets. The check still fails, and lists all four.
+- `assert_matches` prints no picture in a built program, since only a test or a `--dev` build prints the values in a panic. `check` gives the picture anywhere.
+- The limit of 10,000,000 cells is only for refitting. A picture under your own ruler has no limit, so a very wide ruler and a runaway result can make a huge one.
+
 ## What's proved
 These are proved for the five types of time, with a legend of texts. Values of other types go through the same code. The proofs are about calls that return, so they don't rule out a panic. They take each character's width on the screen from the `unicode` package.
 
