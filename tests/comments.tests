@@ -32,6 +32,25 @@ test "a `#` that stands alone among marks begins a comment too" {
   expect diagram.lane("x").events == [event(0, :amber)]
 }
 
+test "a lane named `# of jobs` is a comment, so an empty result passes" {
+  diagram = parse("""
+    1         | 0
+    # of jobs | a--b
+    """)
+  expect diagram.lanes.is_empty()
+  expect diagram.check([]) succeeds
+}
+
+test "commenting out a lane's first row gives its other rows to the lane above" {
+  diagram = parse("""
+    1 | 0
+    x | a
+    # y | b
+      | -a
+    """)
+  expect diagram.lanes == [Lane { name: "x", events: [event(0, :amber), event(1, :amber)] }]
+}
+
 const lines: List<Text> = [
   "1          | 0    5  ~ 20",
   "",

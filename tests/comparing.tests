@@ -1,7 +1,7 @@
 import sim
 import tasks
 import timeline { Lane, Legend, Mismatch, ParseError }
-import ./helpers { Color, event, hold, interval, parse }
+import ./helpers { Color, capitals, event, hold, interval, parse, span }
 
 const drawing = """
   5     | 0   20 ~ 100
@@ -131,6 +131,25 @@ test "a check passes only for the same picture, and points at any other" {
       expect diagram.compare(actual).contains("^") == (left != right)
     }
   }
+}
+
+test "intervals of one value that swap their ends differ with no carets" {
+  diagram = timeline.parse<Int, Text>("1 | 0\nx | [a--)--\n  | --[a--)", capitals())
+  swapped = Lane<Int, Text> { name: "x", intervals: [span("A", "0", "6"), span("A", "2", "4")] }
+  expect diagram.check([swapped]) fails Mismatch { picture } and picture == """
+    1 | 0
+    # expected
+    x | [a--)--
+      | --[a--)
+    # actual
+    x | [a----)
+      | --[a)--
+    # x: missing A over [0, 4)
+    # x: missing A over [2, 6)
+    # x: unexpected A over [0, 6)
+    # x: unexpected A over [2, 4)
+
+    """
 }
 
 test "an assertion panics just when the results differ" {

@@ -1,5 +1,5 @@
 import time { Date, TimeOfDay }
-import timeline { Event, FitError, Hold, Interval, Lane, Time }
+import timeline { DrawProblem, Event, FitError, Hold, Interval, Lane, Time }
 import ./helpers { at, capitals, point, span }
 
 fn fit<T: Time>(lanes: [Lane<T, Text>], step: Str = "") -> Text {
@@ -137,6 +137,16 @@ test "a moment that's beyond the years that can be written is named, if it needs
   expect "{error}".starts_with("can't fit a ruler: no label would read back as 1970-01-01 + -")
 }
 
+test "times are named in order, whether they lack a label or a column" {
+  first = at<Moment>("9999-12-31T23:00")
+  (second, third) = (first + 100h, first + 100h + 30m)
+  lane = Lane { name: "x", events: [first, second, third].map(at => Event { at, value: "A" }) }
+  error = refusal([lane], "1h")
+  expect error.problem == :bad_labels([second])
+  expect error.obstacles.map(each => each.problem) == [:between_columns(third, second, second + 1h)]
+  expect error.times() == [second, third]
+}
+
 test "I can give the step" {
   expect fit(meetings(), each("10m", " 10min\u{3000}")) == """
     10m  | 09:00    10:30 ~ 16:00 17:00
@@ -171,6 +181,16 @@ test "such a time falls between columns however far away it is, unless its type 
     == [:between_columns(1_000_001, 1_000_000, 1_000_002)]
   expect refusal([points<TimeOfDay>("09:00 23:30")], "1h").obstacles.map(each => each.problem)
     == [:off_ruler(at("23:30"))]
+}
+
+test "an item that starts and ends at such a time has it named once, where `draw` names each end" {
+  lanes = [
+    Lane<Int, Text> { name: "x", events: [point("A", "0")], intervals: [span("A", "1", "1")] },
+  ]
+  between = DrawProblem<Int>.between_columns(1, 0, 2)
+  expect refusal(lanes, "2").obstacles.map(each => each.problem) == [between, :no_length]
+  expect timeline.parse<Int, Text>("2 | 0 4", capitals()).draw(lanes) fails error
+    and error.obstacles.map(each => each.problem) == [between, between, :no_length]
 }
 
 test "a step that a margin would refuse is refused" {

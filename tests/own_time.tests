@@ -1,4 +1,5 @@
-import timeline { Event, FitError, Lane, Legend, Time }
+import timeline { Event, FitError, Lane, Legend, ParseError, ParseProblem, Time }
+import ./helpers { capitals, point }
 
 // A position in music of four beats to the bar, written as 2.3. Both count from 1.
 data Beat { bar: Int, beat: Int }
@@ -137,6 +138,72 @@ Lap is Time {
 
 test "its own labels are given the one before, with or without a break" {
   expect fit([7, 10, 50].map(number => Lap { number })) == "1 | 7  +3 ~ +40\nx | x--x--~~x--\n"
+}
+
+// Its labels only count on from the one before if there's no break between them.
+data Mile { number: Int }
+
+Mile is Time {
+  fn to_ticks(self) -> Int { @number }
+  fn from_ticks(ticks: Int) -> Mile? { Mile { number: ticks } }
+  fn read_step(step: Str) -> Int? { step.to_int() }
+  fn label(self) -> Text { "{@number}" }
+
+  fn read_label(label: Str, previous: Mile?) -> Mile? {
+    from = if label.starts_with("+") { (try previous).number } else { 0 }
+    Mile { number: from + (try label.to_int()) }
+  }
+
+  fn ruler_label_without_break(self, previous: Mile) -> Text { "+{@number - previous.number}" }
+}
+
+test "a type can write a shorter label where no break comes before it" {
+  lane = Lane { name: "x", events: ["7", "10", "50"].map(label => point<Mile>("A", label)) }
+  expect timeline.fit([lane], capitals()) == """
+    1 | 7  +3 ~ 50
+    x | a--a--~~a-
+
+    """
+}
+
+// It refuses a label with a comma, and any two labels that are one space apart, since `1,000` and
+// `1 000` could each be a thousand.
+data Page { number: Int }
+
+Page is Time {
+  fn to_ticks(self) -> Int { @number }
+  fn from_ticks(ticks: Int) -> Page? { Page { number: ticks } }
+  fn read_label(label: Str, _previous: Page?) -> Page? { Page { number: try label.to_int() } }
+  fn read_step(step: Str) -> Int? { step.to_int() }
+  fn label(self) -> Text { "{@number}" }
+  fn problem_with_pair(_first: Str, second: Str) -> ParseProblem? { :bad_label(second) }
+
+  fn problem_with_label(label: Str) -> ParseProblem? {
+    if label.has(',') { :misplaced(',') } else { none }
+  }
+}
+
+test "a type can refuse a label with a problem of its choice" {
+  expect timeline.parse<Page, Text>("1 | 1,000", capitals()) fails ParseError {
+    line: 1,
+    column: 5,
+    problem: :misplaced(','),
+  }
+}
+
+test "a type can refuse a label that's one space after another, and fitting then leaves it out" {
+  expect timeline.parse<Page, Text>("1 | 0 2", capitals()) fails ParseError {
+    line: 1,
+    column: 7,
+    problem: :bad_label("2"),
+  }
+
+  lane = Lane { name: "x", events: ["0", "2", "3"].map(label => point<Page>("A", label)) }
+  expect timeline.fit([lane], capitals()) == """
+    1 | 0  3
+    x | a-aa
+
+    """
 }
 
 fn comparison<T: Time>(text: Str, at: T) -> Text {
