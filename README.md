@@ -181,4 +181,4 @@ These are proved for the five types of time, with a legend of texts. Values of o
 
 The tests generate rulers in all five types of time, and read rows and draw generated data beneath them. They check verdicts and fitted rulers against plain models, read both sides back from refitted pictures, draw every pair of kinds of item, read every row of up to five columns, try every character that can be a letter, and run diagrams of about a megabyte.
 
-The claims are on `parse`, `lane`, `draw`, `fit` and `check` in timeline.stet, on `refit` in src/refitting.stet, on `read_lines` and `trim_line_end` in src/lines.stet, on `Legend.new` in src/legend.stet, on `Moment`'s `read_label` in src/times.stet, and in proved.stet. Their terms are defined beside them, and in src/ruler_meaning.stet, src/row_meaning.stet, src/drawable.stet and src/sameness.stet.
+The claims are on `parse`, `lane`, `draw`, `fit` and `check` in timeline.stet, on `refit` in src/refitting.stet, on `read_lines` and `trim_line_end` in src/lines.stet, on `Legend.new` in src/legend.stet, on `Moment`'s `read_label` in src/times.stet, and in proved.stet. Their terms are defined beside them, and in src/ruler_meaning.stet, src/row_meaning.stet, src/drawable.stet, src/sameness.stet and src/refit_meaning.stet.

@@ -9,11 +9,11 @@
 
 pub module
 
-part src/data, src/times, src/legend
+part src/data, src/items, src/times, src/legend, src/margins
 part src/parse_errors, src/lines, src/ruler, src/rows
 part src/draw_errors, src/placing, src/packing, src/painting, src/comparing
 part src/fit_errors, src/grid, src/fitting, src/refitting
-part src/ruler_meaning, src/row_meaning, src/drawable, src/sameness
+part src/ruler_meaning, src/row_meaning, src/drawable, src/sameness, src/refit_meaning
 part proofs/marks, proofs/rows, proofs/text
 
 // A drawing that has been read.
@@ -176,7 +176,7 @@ pub fn Diagram.check<T: Time, V: Equal + Copy + Owned + Shown>(
   inputs: [Str] = [],
 ) fails Mismatch {
   // A result that can't be drawn can't be what the diagram shows.
-  claim succeeds == (@can_draw(@lanes) and @can_draw(actual) and @shows(actual, inputs))
+  claim succeeds == (@can_draw(@lanes) and @can_draw(actual) and @matches(actual, inputs))
 
   // It never passes with a result that wasn't drawn, or without one that was.
   claim if succeeds {
@@ -207,7 +207,7 @@ pub fn Diagram.assert_matches<T: Time, V: Equal + Copy + Owned + Shown>(
   actual: [Lane<T, V>],
   inputs: [Str] = [],
 ) {
-  claim @can_draw(actual) and @shows(actual, inputs)
+  claim @can_draw(actual) and @matches(actual, inputs)
 
   @check(actual, inputs) catch whole {
     is_cut_short = "{whole}".size > max_printed_bytes

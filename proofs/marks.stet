@@ -109,7 +109,7 @@ proof fn marks_decide<T: Time, V: Equal + Copy + Owned>(
   inputs: [Str],
 ) {
   require diagram.are_placed(expected, diagram.lanes), diagram.are_placed(actual, lanes)
-  claim marks_agree(expected, actual, inputs) == diagram.shows(lanes, inputs)
+  claim marks_agree(expected, actual, inputs) == diagram.matches(lanes, inputs)
 
   prove every name: Text {
     has_lane(actual, name) == (any lane in lanes { lane.name == name })

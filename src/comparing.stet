@@ -30,7 +30,7 @@ fn Diagram.comparison<T: Time, V: Equal + Copy + Owned + Shown>(
   lanes: [Lane<T, V>],
   inputs: [Str],
 ) -> Comparison<T> {
-  claim result.is_match == (@can_draw(@lanes) and @can_draw(lanes) and @shows(lanes, inputs))
+  claim result.is_match == (@can_draw(@lanes) and @can_draw(lanes) and @matches(lanes, inputs))
 
   expected = @place(@lanes)
   actual = @place(lanes)

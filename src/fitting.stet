@@ -31,25 +31,6 @@ fn Grid.ruler_for<T: Time, V: Copy + Owned>(self, items: [Item<T, V>]) -> Ruler<
   ruler
 }
 
-// In order, and once each.
-fn times_of<T: Time, V: Copy + Owned>(items: [Item<T, V>]) -> List<T> {
-  claim every at: T { result.has(at) == uses_time(items, at) }
-  claim every right in 0..result.size {
-    every left in 0..right { result[left].to_ticks() <= result[right].to_ticks() }
-  }
-
-  var times = List<T>()
-  for done, item in items {
-    invariant every at: T { times.has(at) == uses_time(items[..done], at) }
-
-    times.append(item.times())
-  }
-
-  times.sort_by(at => at.to_ticks())
-  times.dedup()
-  times
-}
-
 fn Ruler.shows(self, at: T) -> Bool {
   claim result == @has_column(at)
 

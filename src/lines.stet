@@ -114,18 +114,6 @@ fn read_line(number: Int, content: Str) -> Line fails ParseError {
   line
 }
 
-// Removes the padding from a margin or a name. One that shows nothing on the screen is empty.
-fn trim_margin(margin: Str) -> Str {
-  is_unseen = margin.chars.all(char => is_padding(char) or unicode.is_default_ignorable(char))
-  if is_unseen { "" } else { unicode.trim_where(margin, is_padding) }
-}
-
-// Any space, even one with no width. Joiners are invisible too, but a word or an emoji can end in
-// one.
-fn is_padding(char: Char) -> Bool {
-  char.is_space() or char is '\u{200b}' | '\u{2060}' | '\u{feff}'
-}
-
 fn is_one_column(char: Char) -> Bool {
   unicode.is_printable(char)
     and unicode.char_width(char) == 1

@@ -1,11 +1,6 @@
 // Finds the columns and the letter of each item that's to be drawn, or says why it has none.
 part of timeline
 
-type Kind = interval | event | hold
-
-// An event, an interval or a held value, in one form. An event starts and ends at once.
-data Item<T: Time, V: Copy + Owned> { kind: Kind, start: Bound<T>, end: Bound<T>, value: V }
-
 // An item as it's drawn, with columns for times and a letter for its value.
 type Mark = Item<Int, Char>
 
@@ -16,31 +11,6 @@ data TimedObstacle<T: Time> { obstacle: Obstacle<T>, start: Bound<T>? }
 
 // Every item that was given is among the marks, or else it or its lane has an obstacle.
 data Placement<T: Time> { lanes: List<PlacedLane> = [], obstacles: List<TimedObstacle<T>> = [] }
-
-fn Lane.items(self) -> List<Item<T, V>> {
-  claim identical(result, items_of(self))
-  claim every at: T {
-    @has_time(at) == any item in result { item.has_time(at) }
-  }
-
-  var items = List<Item<T, V>>()
-  for Interval { start, end, value } in @intervals {
-    items.push(Item { kind: :interval, start, end, value })
-  }
-
-  for done, Event { at, value } in @events {
-    invariant identical(items, items_of(self)[..@intervals.size + done])
-
-    items.push(Item { kind: :event, start: :closed(at), end: :closed(at), value })
-  }
-
-  for Hold { from, until, value } in @holds {
-    end: Bound<T> = if until is some(at) { :open(at) } else { :unbounded }
-    items.push(Item { kind: :hold, start: :closed(from), end, value })
-  }
-
-  items
-}
 
 fn Diagram.place<T: Time, V: Equal + Copy + Owned + Shown>(
   self,
@@ -135,23 +105,6 @@ fn Diagram.place_item(self, item: Item<T, V>, edit problems: List<DrawProblem<T>
   Item { kind: item.kind, start: try start, end: try end, value: try letter }
 }
 
-fn Item.lacks_length(self) -> Bool {
-  @kind is not :event
-    and @start.time() is some(first)
-    and @end.time() is some(last)
-    and first.to_ticks() >= last.to_ticks()
-}
-
-// The times of its ends, once each.
-fn Item.times(self) -> List<T> {
-  claim every at: T { result.has(at) == @has_time(at) }
-
-  var times = List<T>()
-  if @start.time() is some(at) { times.push(at) }
-  if @end.time() is some(at) { times.push_unique(at) }
-  times
-}
-
 fn Ruler.place_bound(self, bound: Bound<T>, edit problems: List<DrawProblem<T>>) -> Bound<Int>? {
   at = bound.time() else return :unbounded
   column = @column_of(at) catch problem {
@@ -206,34 +159,10 @@ fn problem_with_name<T: Time>(name: Str, taken: Set<Text>) -> DrawProblem<T>? {
   if not is_lane_name(name) { :bad_name } else if taken.has(name) { :repeated_name } else { none }
 }
 
-// Whether the name would be read back from a margin as it is.
-fn is_lane_name(name: Str) -> Bool {
-  not name.is_empty()
-    and name == trim_margin(name)
-    and is_margin_text(name)
-    and split_margin(name).1 is none
-}
-
-fn is_margin_text(text: Str) -> Bool {
-  text.chars.all(char => char is not '|' | '=' | '#' and not char.is_unsafe_to_print())
-}
-
 fn Item.obstacle<T: Time, V: Copy + Owned + Shown>(
   self,
   lane: Str,
   problem: DrawProblem<T>,
 ) -> TimedObstacle<T> {
   TimedObstacle { obstacle: Obstacle { lane, item: @describe(), problem }, start: @start }
-}
-
-fn Item.describe<T: Time, V: Copy + Owned + Shown>(self) -> Text {
-  start = @start.time().map(at => at.label()) else "..."
-  end = @end.time().map(at => at.label()) else "..."
-  opener = if @start is :closed(_) { '[' } else { '(' }
-  closer = if @end is :closed(_) { ']' } else { ')' }
-  match @kind {
-    :event => "{@value} at {start}"
-    :interval => "{@value} over {opener}{start}, {end}{closer}"
-    :hold => "{@value} held over {opener}{start}, {end}{closer}"
-  }
 }

@@ -82,14 +82,6 @@ fn Line.name(self) -> Text? {
 
 fn Line.letter(self) -> Char? { split_margin(@margin).1 }
 
-// Splits a margin such as `room [a]` into the lane's name and the row's letter.
-fn split_margin(margin: Str) -> (Str, Char?) {
-  (before, last_word) = unicode.split_suffix_where(margin, char => not is_padding(char))
-  ['[', letter, ']'] = last_word.char_list() else return (margin, none)
-  if not is_letter(letter) { return (margin, none) }
-  (trim_margin(before), letter)
-}
-
 // An interval whose end hasn't been reached yet.
 type Begun<T: Time> { cell: Int, start: Bound<T>, letter: Char? = none }
 

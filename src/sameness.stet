@@ -2,7 +2,7 @@
 part of timeline
 
 // Each lane has the same items on both sides, except for an input that was left out.
-spec fn Diagram.shows(self, actual: [Lane<T, V>], inputs: [Str]) -> Bool {
+spec fn Diagram.matches(self, actual: [Lane<T, V>], inputs: [Str]) -> Bool {
   every name: Text {
     (inputs.has(name) and every lane in actual { lane.name != name })
       or same_items(items_named(@lanes, name), items_named(actual, name))
