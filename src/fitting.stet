@@ -92,9 +92,11 @@ fn Grid.write_labels<T: Time>(self, times: [T]) -> (Text, Int) fails FitProblem<
 // Whether a ruler would read all of this text as one label, and as this time.
 fn is_label_of<T: Time>(label: Str, at: T, previous: T?) -> Bool {
   cells = label.char_list()
-  not cells.is_empty()
+  is_one_word = not cells.is_empty()
     and cells.all(char => is_one_column(char) and not ends_label(char) and char != '#')
-    and read_label_at<T>(cells, 0, previous) == at
+  if not is_one_word { return false }
+  found = read_label_at<T>(cells, 0, previous) catch _ { return false }
+  found == at
 }
 
 // Lists obstacles as `draw` does, but with no ruler. `problem_at` says why a time has no column.

@@ -72,10 +72,8 @@ fn read_signs<T: Time>(line: Line) -> List<Sign> fails ParseError {
       if previous is none { fail line.error(cell, :stray_break) }
       signs[cell] = :skip
     } else if char != ' ' and (cell == 0 or ends_label(line.cells[cell - 1])) {
-      at = read_label_at<T>(line.cells, cell, previous) else {
-        label = label_text(line.cells[cell..])
-        problem = problem_with<T>(label, label_just_before(line.cells, cell))
-        fail line.error(cell, problem else :bad_label(label))
+      at = read_label_at<T>(line.cells, cell, previous) catch problem {
+        fail line.error(cell, problem)
       }
 
       signs[cell] = :label(ticks_of(at))
@@ -87,26 +85,26 @@ fn read_signs<T: Time>(line: Line) -> List<Sign> fails ParseError {
   signs
 }
 
-fn read_label_at<T: Time>(cells: [Char], cell: Int, previous: T?) -> T? {
+// The type may refuse the label before it's read, by itself or for the label one space before it.
+fn read_label_at<T: Time>(cells: [Char], cell: Int, previous: T?) -> T fails ParseProblem {
   require 0 <= cell < cells.size
-  claim if problem_with<T>(label_text(cells[cell..]), label_just_before(cells, cell)) is none {
-    identical(result, T.read_label(label_text(cells[cell..]), previous))
-  } else {
-    result is none
-  }
+  spec written = label_text(cells[cell..])
+  claim succeeds
+    == (T.problem_with_label(written) is none
+      and (if label_just_before(cells, cell) is some(first) {
+        T.problem_with_pair(first, written) is none
+      })
+      and T.read_label(written, previous) is not none)
+  claim if succeeds { identical(some(result), T.read_label(written, previous)) }
 
   label = label_text(cells[cell..])
-  if problem_with<T>(label, label_just_before(cells, cell)) is not none { return none }
-  T.read_label(label, previous)
-}
+  if T.problem_with_label(label) is some(problem) { fail problem }
+  if label_just_before(cells, cell) is some(neighbor)
+      and T.problem_with_pair(neighbor, label) is some(problem) {
+    fail problem
+  }
 
-// Why the type refuses a label before it's read. `neighbor` is the label one space before it.
-fn problem_with<T: Time>(label: Str, neighbor: Text?) -> ParseProblem? {
-  claim (result is none)
-    == (T.problem_with_label(label) is none
-      and if neighbor is some(first) { T.problem_with_pair(first, label) is none })
-
-  T.problem_with_label(label) else T.problem_with_pair(try neighbor, label)
+  T.read_label(label, previous) else fail :bad_label(label)
 }
 
 // The label that ends exactly one space before this cell.

@@ -66,7 +66,8 @@ spec fn sign_at<T: Time>(cells: [Char], cell: Int) -> Sign {
 spec fn latest_label<T: Time>(cells: [Char], cell: Int) -> T? {
   if cell < 0 { return none }
   previous = latest_label<T>(cells, cell - 1)
-  if starts_label(cells, cell) { read_label_at<T>(cells, cell, previous) } else { previous }
+  if not starts_label(cells, cell) { return previous }
+  if read_label_at<T>(cells, cell, previous) returns at { at } else { none }
 }
 
 spec fn starts_label(cells: [Char], cell: Int) -> Bool {
