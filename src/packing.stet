@@ -12,40 +12,51 @@ fn needs_row_letter(mark: Mark, width: Size) -> Bool {
   mark.kind is :interval and last_column(mark, width) - first_column(mark) < 2
 }
 
-// A lane has at least one row, even if it's empty. Returns none if it needs more than `max_rows`.
-fn pack_lane(marks: [Mark], width: Size, max_rows: Int = Int.max_value()) -> List<PackedRow>? {
-  var rows = (try pack_rows(marks.filter(mark => mark.kind is not :hold), '|', width, max_rows))
-    + (try pack_rows(marks.filter(mark => mark.kind is :hold), '=', width, max_rows))
-  if rows.is_empty() { rows.push(PackedRow { separator: '|' }) }
-  if rows.size <= max_rows { rows } else { none }
+fn pack_lane(marks: [Mark], width: Size) -> List<PackedRow> {
+  var packer = Packer { width }
+  for mark in in_packing_order(marks) { packer.add(mark) }
+  packer.into_rows()
 }
 
-// Goes from left to right, and puts each mark in the top row that has room for it. A mark may have
-// to look at every row, so this gives up as soon as there are more than `max_rows`.
-fn pack_rows(
-  take marks: List<Mark>,
-  separator: Char,
+// From left to right. An interval comes before an event in the same column.
+fn in_packing_order(marks: [Mark]) -> List<Mark> {
+  marks.sorted_by(mark => (first_column(mark), Int(mark.kind)))
+}
+
+// Takes one lane's marks in packing order. Held values have rows of their own, below the others.
+type Packer {
   width: Size,
-  max_rows: Int,
-) -> List<PackedRow>? {
-  marks.sort_by(mark => (first_column(mark), Int(mark.kind)))
-  var rows = List<PackedRow>(), last_row = 0
-  for index, mark in marks {
-    // Items that start together are read from the top down, so this keeps them in order.
-    is_tie = index > 0
-      and marks[index - 1].kind == mark.kind
-      and first_column(marks[index - 1]) == first_column(mark)
-    top = if is_tie { last_row + 1 } else { 0 }
-    last_row = top + (rows[top..].find_where(row => row.has_room(mark, width)) else rows.size - top)
-    if last_row == rows.size { rows.push(PackedRow { separator }) }
-    if rows.size > max_rows { return none }
-    edit row = rows[last_row]
-    if needs_row_letter(mark, width) { row.letter = mark.value }
-    row.marks.push(mark)
+  bar_rows: List<PackedRow> = [],
+  hold_rows: List<PackedRow> = [],
+  // The latest mark, and which of its kind's rows it went in.
+  latest: (Mark, Int)? = none,
+}
+
+// Puts the mark in the top row that has room for it.
+fn Packer.add(edit self, mark: Mark) {
+  // Items that start together are read from the top down, so this keeps them in order.
+  top = if @latest is some((previous, index)) and is_tie(previous, mark) { index + 1 } else { 0 }
+  is_held = mark.kind is :hold
+  edit rows = if is_held { @hold_rows } else { @bar_rows }
+  index = top + (rows[top..].find_where(row => row.has_room(mark, @width)) else rows.size - top)
+  if index == rows.size {
+    rows.push(PackedRow { separator: if is_held { '=' } else { '|' } })
   }
 
-  rows
+  edit row = rows[index]
+  if needs_row_letter(mark, @width) { row.letter = mark.value }
+  row.marks.push(mark)
+  @latest = (mark, index)
 }
+
+// A lane has one row even if it's empty.
+fn Packer.row_count(self) -> Int { max(@bar_rows.size + @hold_rows.size, 1) }
+
+fn Packer.into_rows(take self) -> List<PackedRow> {
+  if @latest is none { [PackedRow { separator: '|' }] } else { @bar_rows + @hold_rows }
+}
+
+fn is_tie(a: Mark, b: Mark) -> Bool { a.kind == b.kind and first_column(a) == first_column(b) }
 
 fn PackedRow.has_room(self, mark: Mark, width: Size) -> Bool {
   if needs_row_letter(mark, width) and @letter is some(letter) and letter != mark.value {

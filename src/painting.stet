@@ -17,9 +17,8 @@ fn Ruler.empty_cells(self) -> List<Char> {
 
 fn paint_lane(lane: PlacedLane, empty_cells: [Char]) -> List<PaintedRow> {
   width = empty_cells.size - 2
-  rows = pack_lane(lane.marks, width) else panic("its rows have no limit")
   var painted = List<PaintedRow>()
-  for index, row in rows {
+  for index, row in pack_lane(lane.marks, width) {
     var margin = if index == 0 {
       copy lane.name
     } else {

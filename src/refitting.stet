@@ -38,15 +38,20 @@ fn Diagram.compare_refitted<T: Time, V: Equal + Copy + Owned + Shown>(
   Comparison { ..comparison, picture: @ruler.line_up([:comment(reason)]) + comparison.picture }
 }
 
-// Stops at the first row that's over the limit, and paints nothing.
+// Each mark may have to look at every row, so this stops at the first row that's over the limit.
 fn is_too_large(lanes: [PlacedLane], width: Size) -> Bool {
   var rows_left = max_refitted_cells / width
   for lane in lanes {
-    rows = pack_lane(lane.marks, width, max_rows: rows_left) else return true
-    rows_left -= rows.size
+    var packer = Packer { width }
+    for mark in in_packing_order(lane.marks) {
+      packer.add(mark)
+      if packer.row_count() > rows_left { return true }
+    }
+
+    rows_left -= packer.row_count()
   }
 
-  false
+  rows_left < 0
 }
 
 // Returns none if no result is kept out of the picture just by its times, or if no ruler fits.
