@@ -11,7 +11,7 @@ pub module
 
 part src/data, src/items, src/times, src/legend, src/margins
 part src/parse_errors, src/lines, src/ruler, src/rows
-part src/draw_errors, src/placing, src/packing, src/painting, src/comparing
+part src/draw_errors, src/sifting, src/placing, src/packing, src/painting, src/comparing
 part src/fit_errors, src/grid, src/fitting, src/refitting
 part src/ruler_meaning, src/row_meaning, src/drawable, src/sameness, src/refit_meaning
 part proofs/marks, proofs/rows, proofs/text
@@ -103,13 +103,11 @@ pub fn Diagram.draw<T: Time, V: Equal + Copy + Owned + Shown>(self, lanes: [Lane
     }
   }
 
-  placement = @place(lanes)
-  obstacles = placement.obstacles.map(each => each.obstacle)
-  if not obstacles.is_empty() { fail DrawError { obstacles } }
+  sifted = @canvas().sift(lanes)
+  if not sifted.rejects.is_empty() { fail DrawError { obstacles: sifted.obstacles() } }
   empty_cells = @ruler.empty_cells()
-  text = @ruler.line_up(
-    [@ruler.paint()] + placement.lanes.flat_map(lane => paint_lane(lane, empty_cells))
-  )
+  text =
+    @ruler.line_up([@ruler.paint()] + sifted.placed.flat_map(lane => paint_lane(lane, empty_cells)))
   if not @legend.reads_back(text, lanes) {
     panic("a drawing has to read back as the data that it shows")
   }
@@ -143,10 +141,10 @@ pub fn fit<T: Time, V: Equal + Copy + Owned + Shown>(
   items = lanes.flat_map(lane => lane.items())
   is_blank = is_margin_text(step) and trim_margin(step).is_empty()
   grid = (if is_blank { choose_grid(items) } else { given_grid(items, step) }) catch problem {
-    fail FitError { problem, obstacles: legend.obstacles_in(lanes, _ => none) }
+    fail FitError { problem, obstacles: obstacles_to_fit(lanes, legend, none) }
   }
 
-  obstacles = legend.obstacles_in(lanes, at => grid.problem_at(at))
+  obstacles = obstacles_to_fit(lanes, legend, grid)
   ruler = grid.ruler_for(items) catch problem { fail FitError { problem, obstacles } }
   if not obstacles.is_empty() { fail FitError { problem: none, obstacles } }
   Diagram { ruler, legend, lanes: [] }.draw(lanes) catch error {

@@ -1,19 +1,20 @@
 import time { TimeOfDay }
 
-fn place(lanes: [Lane<Int, Text>]) -> Placement<Int> {
-  parse<Int, Text>("5 | 0 10 ~ 100", Legend([('a', "ant"), ('A', "ant")])).place(lanes)
+fn ants() -> Diagram<Int, Text> {
+  parse<Int, Text>("5 | 0 10 ~ 100", Legend([('a', "ant"), ('A', "ant")]))
 }
 
 fn obstacles_in(lanes: [Lane<Int, Text>]) -> List<Obstacle<Int>> {
-  place(lanes).obstacles.map(each => each.obstacle)
+  ants().canvas().sift(lanes).obstacles()
 }
 
 fn ant(at: Int) -> Event<Int, Text> { Event { at, value: "ant" } }
 
 test "an item gets the columns of its times, and the first letter of its value" {
-  placement = place([Lane { name: "x", holds: [Hold { from: 5, until: 105, value: "ant" }] }])
-  expect placement.obstacles.is_empty()
-  expect placement.lanes[0].marks
+  sifted =
+    ants().canvas().sift([Lane { name: "x", holds: [Hold { from: 5, until: 105, value: "ant" }] }])
+  expect sifted.rejects.is_empty()
+  expect sifted.placed[0].marks
     == [Item<Int, Char> { kind: :hold, start: :closed(1), end: :open(8), value: 'a' }]
 }
 

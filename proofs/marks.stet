@@ -15,6 +15,22 @@ spec fn has_distinct_names(lanes: [PlacedLane]) -> Bool {
   }
 }
 
+spec fn Sifted.has_each_lane_once(self) -> Bool {
+  has_distinct_names(@placed)
+    and @sound.size == @placed.size
+    and every at in 0..@placed.size { @sound[at].name == @placed[at].name }
+}
+
+// All is placed unless there's a reject, and the rejects name just the times that have no column.
+spec fn Diagram.is_sifted(self, sifted: Sifted<T, V>, lanes: [Lane<T, V>]) -> Bool {
+  sifted.rejects.is_empty() == @can_draw(lanes)
+    and (if sifted.rejects.is_empty() { @are_placed(sifted.placed, lanes) })
+    and every at: T {
+      (any reject in sifted.rejects { names_time(reject.problems, at) })
+        == (not @ruler.has_column(at) and any lane in lanes { lane.has_time(at) })
+    }
+}
+
 spec fn Diagram.are_placed(self, placed: [PlacedLane], lanes: [Lane<T, V>]) -> Bool {
   placed.size == lanes.size and every at in 0..lanes.size {
     placed[at].name == lanes[at].name and @are_marks(placed[at].marks, items_of(lanes[at]))

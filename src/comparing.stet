@@ -32,41 +32,40 @@ fn Diagram.comparison<T: Time, V: Equal + Copy + Owned + Shown>(
 ) -> Comparison<T> {
   claim result.is_match == (@can_draw(@lanes) and @can_draw(lanes) and @matches(lanes, inputs))
 
-  expected = @place(@lanes)
-  actual = @place(lanes)
+  expected = @canvas().sift(@lanes)
+  actual = @canvas().sift(lanes)
 
   // The verdict always comes from the diagram's own ruler, which here lacks a column for a result.
-  if actual.obstacles.any(each => each.obstacle.problem.time() is not none)
-      and @refit(lanes) is some(refit)
-      and @compare_refitted(refit, lanes, inputs) is some(refitted) {
+  if actual.rejects.any(reject => reject.is_sound)
+      and @refit(expected, actual, proof_only(lanes)) is some(refit)
+      and @compare_refitted(refit, expected, actual, inputs) is some(refitted) {
     return Comparison { ..refitted, is_match: false }
   }
 
-  proof if expected.obstacles.is_empty() and actual.obstacles.is_empty() {
-    marks_decide(self, expected.lanes, actual.lanes, lanes, inputs)
+  proof if expected.rejects.is_empty() and actual.rejects.is_empty() {
+    marks_decide(self, expected.placed, actual.placed, lanes, inputs)
   }
 
-  @compare_placed(expected, actual, inputs)
+  // The diagram's own lanes only have rejects if a value isn't equal to itself, as with a NaN.
+  @compare_placed(expected.placed, actual.placed, expected.rejects + actual.rejects, inputs)
 }
 
-// Both sides have been placed under this diagram's ruler.
+// Both sides have been placed under this diagram's ruler, and `rejects` are listed below them.
 fn Diagram.compare_placed<T: Time, V: Equal + Copy + Owned + Shown>(
   self,
-  expected: Placement<T>,
-  actual: Placement<T>,
+  expected: [PlacedLane],
+  actual: [PlacedLane],
+  rejects: [Reject<T, V>],
   inputs: [Str],
 ) -> Comparison<T> {
-  proved require has_distinct_names(expected.lanes) and has_distinct_names(actual.lanes)
-  claim result.is_match
-    == (expected.obstacles.is_empty()
-      and actual.obstacles.is_empty()
-      and marks_agree(expected.lanes, actual.lanes, inputs))
+  proved require has_distinct_names(expected) and has_distinct_names(actual)
+  claim result.is_match == (rejects.is_empty() and marks_agree(expected, actual, inputs))
 
   empty_cells = @ruler.empty_cells()
   var rows: List<PaintedRow> = [@ruler.paint(), :comment("expected")], notes = List<Note<T>>()
-  for lane in expected.lanes { rows.append(paint_lane(lane, empty_cells)) }
+  for lane in expected { rows.append(paint_lane(lane, empty_cells)) }
   rows.push(:comment("actual"))
-  pairs = pair_up(expected.lanes, actual.lanes, inputs)
+  pairs = pair_up(expected, actual, inputs)
   for done, (wanted, lane) in pairs {
     invariant notes.is_empty()
       == every pair in pairs[..done] { is_permutation(pair.0, pair.1.marks) }
@@ -78,9 +77,11 @@ fn Diagram.compare_placed<T: Time, V: Equal + Copy + Owned + Shown>(
     for mark in found.unexpected { notes.push(@note(lane.name, "unexpected", mark)) }
   }
 
-  // The diagram's own lanes only have obstacles if a value isn't equal to itself, as with a NaN.
-  for TimedObstacle { obstacle, start } in expected.obstacles + actual.obstacles {
-    notes.push(Note { lane: obstacle.lane, text: "{obstacle}", start })
+  for reject in rejects {
+    start: Bound<T>? = if reject.subject is :item(item) { item.start } else { none }
+    for problem in reject.problems {
+      notes.push(Note { lane: reject.lane, text: "{reject.obstacle(problem)}", start })
+    }
   }
 
   for note in notes { rows.push(:comment(note.text)) }

@@ -19,7 +19,9 @@ pub type DrawProblem<T: Time> =
 
 // Lists the times that have no column, in order and once each.
 pub fn DrawError.times(self) -> List<T> {
-  claim every at: T { result.has(at) == names_time(@obstacles, at) }
+  claim every at: T {
+    result.has(at) == names_time(@obstacles.map(each => each.problem), at)
+  }
 
   var times = @obstacles.filter_map(obstacle => obstacle.problem.time())
   times.sort_by(at => at.to_ticks())

@@ -51,10 +51,6 @@ spec fn items_of<T: Time, V: Copy + Owned>(lane: Lane<T, V>) -> [Item<T, V>] {
     })
 }
 
-spec fn names_time<T: Time>(obstacles: [Obstacle<T>], at: T) -> Bool {
-  any obstacle in obstacles { obstacle.problem.time() == at }
-}
-
-spec fn blames_time<T: Time>(obstacles: [TimedObstacle<T>], at: T) -> Bool {
-  any each in obstacles { each.obstacle.problem.time() == at }
+spec fn names_time<T: Time>(problems: [DrawProblem<T>], at: T) -> Bool {
+  any problem in problems { problem.time() == at }
 }

@@ -34,17 +34,11 @@ fn Grid.ruler_for<T: Time, V: Copy + Owned>(self, items: [Item<T, V>]) -> Ruler<
     panic("a fitted ruler has to read back, but {error}")
   }
 
-  if not times.all(at => ruler.shows(at)) {
+  if not times.all(at => ruler.has_column_for(at)) {
     panic("a fitted ruler has to have a column for each time")
   }
 
   ruler
-}
-
-fn Ruler.shows(self, at: T) -> Bool {
-  claim result == @has_column(at)
-
-  @scale.locate(at.to_ticks()) is :on(_)
 }
 
 // The times are in order, once each.
@@ -106,34 +100,4 @@ fn is_label_of<T: Time>(label: Str, at: T, previous: T?) -> Bool {
   if not is_one_word { return false }
   found = read_label_at<T>(cells, 0, previous) catch _ { return false }
   found == at
-}
-
-// Lists obstacles as `draw` does, but with no ruler. `problem_at` says why a time has no column.
-fn Legend.obstacles_in<V: Equal + Copy + Owned + Shown, T: Time>(
-  self,
-  lanes: [Lane<T, V>],
-  problem_at: fn(T) -> DrawProblem<T>?,
-) -> List<Obstacle<T>> {
-  var obstacles = List<TimedObstacle<T>>(), names = Set<Text>()
-  for lane in lanes {
-    _ = admit_name(lane.name, edit names, edit obstacles)
-    for item in lane.items() {
-      for problem in item.times().filter_map(at => problem_at(at)) + @problems_with(item) {
-        obstacles.push(item.obstacle(lane.name, problem))
-      }
-    }
-  }
-
-  obstacles.map(each => each.obstacle)
-}
-
-// What would keep the item from being drawn under any ruler.
-fn Legend.problems_with<V: Equal + Copy + Owned, T: Time>(
-  self,
-  item: Item<T, V>,
-) -> List<DrawProblem<T>> {
-  var problems = List<DrawProblem<T>>()
-  if @letter_of(item.value) is none { problems.push(:no_letter) }
-  if item.lacks_length() { problems.push(:no_length) }
-  problems
 }

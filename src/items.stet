@@ -13,6 +13,7 @@ fn Lane.items(self) -> List<Item<T, V>> {
   }
 
   var items = List<Item<T, V>>()
+  items.reserve(@intervals.size + @events.size + @holds.size)
   for Interval { start, end, value } in @intervals {
     items.push(Item { kind: :interval, start, end, value })
   }

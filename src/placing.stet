@@ -1,4 +1,4 @@
-// Finds the columns and the letter of each item that's to be drawn, or says why it has none.
+// Finds the columns and the letter of an item that's to be drawn, or says why it has none.
 part of timeline
 
 // An item as it's drawn, with columns for times and a letter for its value.
@@ -6,106 +6,47 @@ type Mark = Item<Int, Char>
 
 data PlacedLane { name: Text, marks: List<Mark> }
 
-// `start` is that of the obstacle's item, or none if the fault is in its lane's name.
-data TimedObstacle<T: Time> { obstacle: Obstacle<T>, start: Bound<T>? }
+// What lanes are to be drawn on. Until `fit` has written its ruler, it has just a legend and
+// perhaps a grid.
+type Canvas<T: Time, V: Equal + Copy + Owned> =
+  | ruled(read Diagram<T, V>)
+  | unruled(read Legend<V>, Grid?)
 
-// Every item that was given is among the marks, or else it or its lane has an obstacle.
-data Placement<T: Time> { lanes: List<PlacedLane> = [], obstacles: List<TimedObstacle<T>> = [] }
+fn Diagram.canvas(self) -> Canvas<T, V> { :ruled(self) }
 
-fn Diagram.place<T: Time, V: Equal + Copy + Owned + Shown>(
-  self,
-  lanes: [Lane<T, V>],
-) -> Placement<T> {
-  claim result.obstacles.is_empty() == @can_draw(lanes)
-  claim if result.obstacles.is_empty() { @are_placed(result.lanes, lanes) }
-  claim has_distinct_names(result.lanes)
-  claim every at: T {
-    blames_time(result.obstacles, at)
-      == (not @ruler.has_column(at) and any lane in lanes { lane.has_time(at) })
-  }
+type Placing<T: Time> = placed(Mark) | refused(List<DrawProblem<T>>)
 
-  var placement = Placement<T> {}, names = Set<Text>()
-  for done, lane in lanes {
-    invariant placement.obstacles.is_empty() == @can_draw(lanes[..done])
-    invariant if placement.obstacles.is_empty() { @are_placed(placement.lanes, lanes[..done]) }
-    invariant has_distinct_names(placement.lanes)
-      and every each in placement.lanes { names.has(each.name) }
-    invariant every name: Text {
-      names.has(name) == any each in lanes[..done] { each.name == name }
-    }
-
-    invariant every at: T {
-      blames_time(placement.obstacles, at)
-        == (not @ruler.has_column(at) and any each in lanes[..done] { each.has_time(at) })
-    }
-
-    name = lane.name
-    has_good_name = admit_name(name, edit names, edit placement.obstacles)
-    marks = @place_items(name, lane.items(), edit placement.obstacles)
-    if has_good_name { placement.lanes.push(PlacedLane { name, marks }) }
-  }
-
-  placement
-}
-
-fn Diagram.place_items<T: Time, V: Equal + Copy + Owned + Shown>(
-  self,
-  lane: Str,
-  items: [Item<T, V>],
-  edit obstacles: List<TimedObstacle<T>>,
-) -> List<Mark> {
-  proved require every item in items { item.kind is not :event or identical(item.start, item.end) }
-  claim obstacles.is_empty() == ((old obstacles).is_empty() and every item in items { @fits(item) })
-  claim if obstacles.is_empty() { @are_marks(result, items) }
-  claim every at: T {
-    blames_time(obstacles, at)
-      == (blames_time(old obstacles, at)
-        or (not @ruler.has_column(at) and any item in items { item.has_time(at) }))
-  }
-
-  var marks = List<Mark>()
-  for item in items {
-    var problems = List<DrawProblem<T>>()
-    if @place_item(item, edit problems) is some(mark) { marks.push(mark) }
-    spec before = obstacles
-    for count, problem in problems {
-      invariant obstacles.size == before.size + count
-      invariant every at: T {
-        blames_time(obstacles, at)
-          == (blames_time(before, at) or any each in problems[..count] { each.time() == at })
-      }
-
-      obstacles.push(item.obstacle(lane, problem))
+// Everything that can keep an item from being drawn is decided here. A refusal has all of its
+// problems, so that both ends get named.
+fn Canvas.place_item(self, item: Item<T, V>) -> Placing<T> {
+  spec is_well_formed = item.kind is not :event or identical(item.start, item.end)
+  claim if self is :ruled(diagram) and is_well_formed {
+    match result {
+      :placed(mark) => diagram.fits(item) and diagram.is_mark(mark, item)
+      :refused(problems) => not diagram.fits(item)
+        and diagram.legend.is_sound(item)
+          == (every problem in problems { problem.time() is not none })
+        and every at: T {
+          names_time(problems, at) == (item.has_time(at) and not diagram.ruler.has_column(at))
+        }
     }
   }
 
-  marks
-}
-
-// Adds all that's wrong with the item to `problems`, so that both of its ends get named.
-fn Diagram.place_item(self, item: Item<T, V>, edit problems: List<DrawProblem<T>>) -> Mark? {
-  proved require problems.is_empty()
-  proved require item.kind is not :event or identical(item.start, item.end)
-  claim problems.is_empty() == @fits(item)
-  claim if problems.is_empty() { result is some(mark) and @is_mark(mark, item) }
-  claim every at: T {
-    (any problem in problems { problem.time() == at })
-      == (item.has_time(at) and not @ruler.has_column(at))
-  }
-
-  start = @ruler.place_bound(item.start, edit problems)
-  end = if item.kind is :event { start } else { @ruler.place_bound(item.end, edit problems) }
-  letter = @legend.letter_of(item.value)
+  var problems = List<DrawProblem<T>>()
+  start = @place_bound(item.start, edit problems)
+  end = if item.kind is :event { start } else { @place_bound(item.end, edit problems) }
+  letter = @letter_of(item.value)
   if letter is none { problems.push(:no_letter) }
-  if item.lacks_length() {
-    problems.push(:no_length)
-    return none
-  }
+  if item.lacks_length() { problems.push(:no_length) }
 
-  Item { kind: item.kind, start: try start, end: try end, value: try letter }
+  if problems.is_empty() and (start, end, letter) is (some(first), some(last), some(value)) {
+    :placed(Item { kind: item.kind, start: first, end: last, value })
+  } else {
+    :refused(problems)
+  }
 }
 
-fn Ruler.place_bound(self, bound: Bound<T>, edit problems: List<DrawProblem<T>>) -> Bound<Int>? {
+fn Canvas.place_bound(self, bound: Bound<T>, edit problems: List<DrawProblem<T>>) -> Bound<Int>? {
   at = bound.time() else return :unbounded
   column = @column_of(at) catch problem {
     problems.push(problem)
@@ -113,6 +54,25 @@ fn Ruler.place_bound(self, bound: Bound<T>, edit problems: List<DrawProblem<T>>)
   }
 
   if bound is :closed(_) { :closed(column) } else { :open(column) }
+}
+
+fn Canvas.letter_of(self, value: V) -> Char? {
+  match self {
+    :ruled(diagram) => diagram.legend.letter_of(value)
+    :unruled(legend, _) => legend.letter_of(value)
+  }
+}
+
+fn Canvas.column_of(self, at: T) -> Size fails DrawProblem<T> {
+  match self {
+    :ruled(diagram) => diagram.ruler.column_of(at)
+    :unruled(_, grid) => {
+      if grid is some(chosen) and chosen.problem_at(at) is some(problem) { fail problem }
+
+      // Nothing is painted without a ruler, so any column will do.
+      0
+    }
+  }
 }
 
 fn Ruler.column_of(self, at: T) -> Size fails DrawProblem<T> {
@@ -138,31 +98,8 @@ fn Ruler.column_of(self, at: T) -> Size fails DrawProblem<T> {
   }
 }
 
-// Adds the name to those that are taken. If a lane can't have it, adds an obstacle and returns
-// false.
-fn admit_name<T: Time>(
-  name: Str,
-  edit taken: Set<Text>,
-  edit obstacles: List<TimedObstacle<T>>,
-) -> Bool {
-  found = problem_with_name<T>(name, taken)
-  if found is some(problem) {
-    obstacle = Obstacle { lane: name, item: "the lane", problem }
-    obstacles.push(TimedObstacle { obstacle, start: none })
-  }
+fn Ruler.has_column_for(self, at: T) -> Bool {
+  claim result == @has_column(at)
 
-  taken.add(name)
-  found is none
-}
-
-fn problem_with_name<T: Time>(name: Str, taken: Set<Text>) -> DrawProblem<T>? {
-  if not is_lane_name(name) { :bad_name } else if taken.has(name) { :repeated_name } else { none }
-}
-
-fn Item.obstacle<T: Time, V: Copy + Owned + Shown>(
-  self,
-  lane: Str,
-  problem: DrawProblem<T>,
-) -> TimedObstacle<T> {
-  TimedObstacle { obstacle: Obstacle { lane, item: @describe(), problem }, start: @start }
+  @scale.locate(at.to_ticks()) is :on(_)
 }

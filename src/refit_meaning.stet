@@ -27,3 +27,7 @@ spec fn Legend.is_sound<V: Equal + Copy + Owned, T: Time>(self, item: Item<T, V>
 spec fn uses_time<T: Time, V: Copy + Owned>(items: [Item<T, V>], at: T) -> Bool {
   any item in items { item.has_time(at) }
 }
+
+spec fn Sifted.needs_column(self, at: T) -> Bool {
+  any lane in @sound { uses_time(lane.items, at) }
+}

@@ -4,38 +4,41 @@ part of timeline
 // Each result can add both a row and some columns, so a picture can grow with their square.
 const max_refitted_cells = 10_000_000
 
-// `first` is the earliest time that called for this ruler. Each side's obstacles are those that no
-// ruler would remove, as the diagram's own ruler finds them.
-data Refit<T: Time> {
-  ruler: Ruler<T>,
-  first: T,
-  expected_obstacles: List<TimedObstacle<T>>,
-  actual_obstacles: List<TimedObstacle<T>>,
-}
-
-// `items` lack nothing, unless it's a column. `obstacles` are those of all the other items and
-// lanes.
-data Sifted<T: Time, V: Copy + Owned> {
-  items: List<Item<T, V>> = [],
-  obstacles: List<TimedObstacle<T>> = [],
-}
+// `first` is the earliest time that called for this ruler.
+data Refit<T: Time> { ruler: Ruler<T>, first: T }
 
 // Returns none if the picture would be too large.
 fn Diagram.compare_refitted<T: Time, V: Equal + Copy + Owned + Shown>(
   self,
   refit: Refit<T>,
-  lanes: [Lane<T, V>],
+  expected: Sifted<T, V>,
+  actual: Sifted<T, V>,
   inputs: [Str],
 ) -> Comparison<T>? {
-  refitted = Diagram { ruler: refit.ruler, legend: @legend, lanes: [] }
-  expected = Placement { lanes: refitted.place(@lanes).lanes, obstacles: refit.expected_obstacles }
-  actual = Placement { lanes: refitted.place(lanes).lanes, obstacles: refit.actual_obstacles }
-  below = pair_up(expected.lanes, actual.lanes, inputs).map(((_, lane)) => lane)
-  if is_too_large(expected.lanes + below, refit.ruler.scale.width()) { return none }
+  proved require expected.has_each_lane_once() and actual.has_each_lane_once()
 
-  comparison = refitted.compare_placed(expected, actual, inputs)
+  refitted = Diagram { ruler: refit.ruler, legend: @legend, lanes: [] }
+  above = expected.sound.map(lane => refitted.place_sound(lane))
+  below = actual.sound.map(lane => refitted.place_sound(lane))
+  drawn_below = pair_up(above, below, inputs).map(((_, lane)) => lane)
+  if is_too_large(above + drawn_below, refit.ruler.scale.width()) { return none }
+
+  // What no ruler could show is still listed as the diagram's own ruler found it.
+  rejects = expected.unsound_rejects() + actual.unsound_rejects()
+  comparison = refitted.compare_placed(above, below, rejects, inputs)
   reason = "refitted, since the diagram has no column for {refit.first.label()}"
   Comparison { ..comparison, picture: @ruler.line_up([:comment(reason)]) + comparison.picture }
+}
+
+// This diagram's ruler has been fitted to the lane, so each item has a place.
+fn Diagram.place_sound(self, lane: SoundLane<T, V>) -> PlacedLane {
+  marks = lane.items.map(item => {
+    :placed(mark) = @canvas().place_item(item)
+      else panic("a sound item can be drawn under a ruler that was fitted to it")
+    mark
+  })
+
+  PlacedLane { name: lane.name, marks }
 }
 
 // Each mark may have to look at every row, so this stops at the first row that's over the limit.
@@ -55,7 +58,18 @@ fn is_too_large(lanes: [PlacedLane], width: Size) -> Bool {
 }
 
 // Returns none if no result is kept out of the picture just by its times, or if no ruler fits.
-fn Diagram.refit<T: Time, V: Equal + Copy + Owned + Shown>(self, lanes: [Lane<T, V>]) -> Refit<T>? {
+// `expected` was sifted from the diagram's lanes, and `actual` from `lanes`.
+fn Diagram.refit(
+  self,
+  expected: Sifted<T, V>,
+  actual: Sifted<T, V>,
+  lanes: ProofOnly<[Lane<T, V>]>,
+) -> Refit<T>? {
+  proved require every at: T {
+    expected.needs_column(at) == @legend.needs_column(@lanes, at)
+      and actual.needs_column(at) == @legend.needs_column(lanes, at)
+  }
+
   // The diagram's ruler is only given up for a result that needs it, and the earliest is named.
   claim if result is some(refit) {
     @legend.needs_column(lanes, refit.first)
@@ -76,65 +90,22 @@ fn Diagram.refit<T: Time, V: Equal + Copy + Owned + Shown>(self, lanes: [Lane<T,
     }
   }
 
-  actual = @sift(lanes)
-  first = try times_of(actual.items).first_where(at => not @ruler.shows(at))
-  expected = @sift(@lanes)
-  items = expected.items + actual.items
+  results = actual.sound_items()
+  first = try times_of(results).first_where(at => not @ruler.has_column_for(at))
+  items = expected.sound_items() + results
   grid = choose_grid(items, at_most: @ruler.step) catch _ { return none }
 
   // A caller's type may have times that are between even its smallest round steps.
   if not times_of(items).all(at => grid.has(at)) { return none }
-  Refit {
-    ruler: grid.ruler_for(items) catch _ { return none },
-    first,
-    expected_obstacles: expected.obstacles,
-    actual_obstacles: actual.obstacles,
-  }
+  Refit { ruler: grid.ruler_for(items) catch _ { return none }, first }
 }
 
-fn Diagram.sift<T: Time, V: Equal + Copy + Owned + Shown>(
-  self,
-  lanes: [Lane<T, V>],
-) -> Sifted<T, V> {
-  claim every at: T {
-    uses_time(result.items, at) == @legend.needs_column(lanes, at)
-  }
+fn Sifted.sound_items(self) -> List<Item<T, V>> {
+  claim every at: T { uses_time(result, at) == @needs_column(at) }
 
-  var sifted = Sifted<T, V> {}, names = Set<Text>()
-  for done, lane in lanes {
-    invariant every name: Text {
-      names.has(name) == any each in lanes[..done] { each.name == name }
-    }
-
-    invariant every at: T {
-      uses_time(sifted.items, at) == any index in 0..done {
-        is_well_named(lanes, index) and @legend.lane_needs(lanes[index], at)
-      }
-    }
-
-    has_good_name = admit_name(lane.name, edit names, edit sifted.obstacles)
-    items = lane.items()
-    kept = items.filter(item => has_good_name and @legend.accepts(item))
-    others = items.filter(item => not (has_good_name and @legend.accepts(item)))
-    prove has_good_name == is_well_named(lanes, done)
-    prove every at: T {
-      uses_time(kept, at) == (has_good_name and @legend.lane_needs(lane, at))
-    }
-
-    spec before = sifted.items
-    sifted.items.extend(kept)
-    prove every at: T {
-      uses_time(sifted.items, at) == (uses_time(before, at) or uses_time(kept, at))
-    }
-
-    _ = @place_items(lane.name, others, edit sifted.obstacles)
-  }
-
-  sifted
+  @sound.flat_map(lane => lane.items)
 }
 
-fn Legend.accepts<V: Equal + Copy + Owned, T: Time>(self, item: Item<T, V>) -> Bool {
-  claim result == @is_sound(item)
-
-  @problems_with(item).is_empty()
+fn Sifted.unsound_rejects(self) -> List<Reject<T, V>> {
+  @rejects.filter(reject => not reject.is_sound)
 }
