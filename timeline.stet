@@ -11,7 +11,8 @@ pub module
 
 part src/data, src/items, src/times, src/legend, src/margins
 part src/parse_errors, src/lines, src/ruler, src/rows
-part src/draw_errors, src/sifting, src/placing, src/packing, src/painting, src/comparing
+part src/draw_errors, src/sifting, src/placing, src/packing, src/painting
+part src/comparing, src/excerpts
 part src/fit_errors, src/grid, src/fitting, src/refitting
 part src/ruler_meaning, src/row_meaning, src/drawable, src/sameness, src/refit_meaning
 part proofs/marks, proofs/rows, proofs/text

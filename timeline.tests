@@ -64,59 +64,6 @@ test "a bad name doesn't hide its lane's times" {
   expect DrawError { obstacles: obstacles_in([Lane { name: "", events: [ant(7)] }]) }.times() == [7]
 }
 
-test "an excerpt has the first difference, and just its lane" {
-  diagram = parse<Int, Text>("5 | 0\nx | a--\ny | -a-\nz | --a", Legend([('a', "ant")]))
-  expect diagram.excerpt([Lane { name: "y", events: [ant(10)] }], ["x"]) == """
-    # The whole picture is too long to print here, but `compare` returns it.
-    # This is the first difference, and then its lane:
-    # y: missing ant at 5
-    5 | 0
-    # expected
-    y | -a-
-    # actual
-    y | --a
-    #    ^^
-    # y: missing ant at 5
-    # y: unexpected ant at 10
-
-    """
-}
-
-test "an excerpt of a refitted picture has its first difference, and refits just that lane" {
-  diagram = parse<Int, Text>("5 | 0\nx | a--\ny | -a-\nz | --a", Legend([('a', "ant")]))
-  y = Lane { name: "y", events: [ant(5), ant(7)] }
-  expect diagram.excerpt([y, Lane { name: "z", events: [ant(-1)] }], ["x"]).lines()[2..5] == [
-    "# z: unexpected ant at -1",
-    "# refitted, since the diagram has no column for -1",
-    "1 | -1         10",
-  ]
-
-  expect diagram.excerpt([y, Lane { name: "z", events: [ant(99)] }], ["x"]) == """
-    # The whole picture is too long to print here, but `compare` returns it.
-    # This is the first difference, and then its lane:
-    # y: unexpected ant at 7
-    # refitted, since the diagram has no column for 7
-    1 | 5 7
-    # expected
-    y | a--
-    # actual
-    y | a-a
-    #     ^
-    # y: unexpected ant at 7
-
-    """
-}
-
-test "an excerpt is refitted if its own lane is small enough, though the whole picture isn't" {
-  diagram = parse<Int, Text>("1 | 0\nx | a", Legend([('a', "ant")]))
-  x = Lane { name: "x", events: List.filled_by(5000, at => ant(at)) }
-  actual = [x] + List.filled_by(1999, at => Lane<Int, Text> { name: "{at}" })
-  expect diagram.excerpt(actual, []).lines()[2..4] == [
-    "# x: can't draw ant at 1: 1 is off the ruler",
-    "# refitted, since the diagram has no column for 1",
-  ]
-}
-
 test "the check on each drawing notices a wrong time, value, name or ruler" {
   diagram = parse<Int, Text>("5 | 0\nx | -a-", Legend([('a', "ant"), ('b', "bee")]))
   expect diagram.legend.reads_back("5 | 0\nx | -a-", diagram.lanes)

@@ -7,15 +7,10 @@ import ./matching { surplus }
 data Difference { missing: List<Mark>, unexpected: List<Mark> }
 
 // There's a note for each item that differs or couldn't be drawn.
-data Comparison<T: Time> { is_match: Bool, picture: Text, notes: List<Note<T>> }
+data Comparison { is_match: Bool, picture: Text, notes: List<Note> }
 
-// `start` is that of the note's item, or none if the fault is in its lane's name.
-data Note<T: Time> { lane: Text, text: Text, start: Bound<T>? }
-
-// Puts a fault in a lane's name first, and then orders items by their starts.
-fn Note.start_key(self) -> (Bool, (Bool, Int)) {
-  if @start is some(start) { (true, start.start_key()) } else { (false, (false, 0)) }
-}
+// A line below the picture.
+data Note { lane: Text, text: Text, rank: Rank }
 
 fn difference(expected: [Mark], actual: [Mark]) -> Difference {
   // Nothing is reported just when each mark is there as many times as it was expected.
@@ -29,7 +24,7 @@ fn Diagram.comparison<T: Time, V: Equal + Copy + Owned + Shown>(
   self,
   lanes: [Lane<T, V>],
   inputs: [Str],
-) -> Comparison<T> {
+) -> Comparison {
   claim result.is_match == (@can_draw(@lanes) and @can_draw(lanes) and @matches(lanes, inputs))
 
   expected = @canvas().sift(@lanes)
@@ -57,12 +52,12 @@ fn Diagram.compare_placed<T: Time, V: Equal + Copy + Owned + Shown>(
   actual: [PlacedLane],
   rejects: [Reject<T, V>],
   inputs: [Str],
-) -> Comparison<T> {
+) -> Comparison {
   proved require has_distinct_names(expected) and has_distinct_names(actual)
   claim result.is_match == (rejects.is_empty() and marks_agree(expected, actual, inputs))
 
   empty_cells = @ruler.empty_cells()
-  var rows: List<PaintedRow> = [@ruler.paint(), :comment("expected")], notes = List<Note<T>>()
+  var rows: List<PaintedRow> = [@ruler.paint(), :comment("expected")], notes = List<Note>()
   for lane in expected { rows.append(paint_lane(lane, empty_cells)) }
   rows.push(:comment("actual"))
   pairs = pair_up(expected, actual, inputs)
@@ -78,31 +73,14 @@ fn Diagram.compare_placed<T: Time, V: Equal + Copy + Owned + Shown>(
   }
 
   for reject in rejects {
-    start: Bound<T>? = if reject.subject is :item(item) { item.start } else { none }
+    rank = reject.subject.rank()
     for problem in reject.problems {
-      notes.push(Note { lane: reject.lane, text: "{reject.obstacle(problem)}", start })
+      notes.push(Note { lane: reject.lane, text: "{reject.obstacle(problem)}", rank })
     }
   }
 
   for note in notes { rows.push(:comment(note.text)) }
   Comparison { is_match: notes.is_empty(), picture: @ruler.line_up(rows), notes }
-}
-
-// Draws just the lane of the difference that starts earliest, or is listed first among those that
-// tie. Its note goes on top, in case even this is cut short.
-fn Diagram.excerpt<T: Time, V: Equal + Copy + Owned + Shown>(
-  self,
-  actual: [Lane<T, V>],
-  inputs: [Str],
-) -> Text {
-  notes = @comparison(actual, inputs).notes
-  first = notes.min_by(note => note.start_key()) else panic("an excerpt is of a mismatch")
-  narrowed = Diagram { ..self, lanes: @lanes.filter(lane => lane.name == first.lane) }
-  @ruler.line_up([
-    :comment("The whole picture is too long to print here, but `compare` returns it."),
-    :comment("This is the first difference, and then its lane:"),
-    :comment(first.text),
-  ]) + narrowed.compare(actual.filter(lane => lane.name == first.lane), inputs)
 }
 
 // Gives each actual lane the marks that were expected of it, in the diagram's order. A lane that
@@ -196,11 +174,11 @@ fn Diagram.note<T: Time, V: Equal + Copy + Owned + Shown>(
   lane: Str,
   fault: Str,
   mark: Mark,
-) -> Note<T> {
+) -> Note {
   value = @legend.values.get(mark.value) else panic("a mark's letter is from the legend")
-  start = @ruler.bound_at(mark.start)
-  item = Item { kind: mark.kind, start, end: @ruler.bound_at(mark.end), value }
-  Note { lane, text: "{lane}: {fault} {item.describe()}", start }
+  (start, end) = (@ruler.bound_at(mark.start), @ruler.bound_at(mark.end))
+  item = Item { kind: mark.kind, start, end, value }
+  Note { lane, text: "{lane}: {fault} {item.describe()}", rank: item.rank() }
 }
 
 fn Ruler.bound_at(self, bound: Bound<Int>) -> Bound<T> {

@@ -14,7 +14,7 @@ fn Diagram.compare_refitted<T: Time, V: Equal + Copy + Owned + Shown>(
   expected: Sifted<T, V>,
   actual: Sifted<T, V>,
   inputs: [Str],
-) -> Comparison<T>? {
+) -> Comparison? {
   proved require expected.has_each_lane_once() and actual.has_each_lane_once()
 
   refitted = Diagram { ruler: refit.ruler, legend: @legend, lanes: [] }
