@@ -17,6 +17,7 @@ fn difference(expected: [Mark], actual: [Mark]) -> Difference {
   claim (result.missing.is_empty() and result.unexpected.is_empty())
     == is_permutation(expected, actual)
 
+  if expected == actual { return Difference { missing: [], unexpected: [] } }
   Difference { missing: surplus(expected, actual), unexpected: surplus(actual, expected) }
 }
 

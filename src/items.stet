@@ -69,13 +69,17 @@ fn times_of<T: Time, V: Copy + Owned>(items: [Item<T, V>]) -> List<T> {
 }
 
 fn Item.describe<T: Time, V: Copy + Owned + Shown>(self) -> Text {
-  start = @start.time().map(at => at.label()) else "..."
-  end = @end.time().map(at => at.label()) else "..."
-  opener = if @start is :closed(_) { '[' } else { '(' }
-  closer = if @end is :closed(_) { ']' } else { ')' }
   match @kind {
-    :event => "{@value} at {start}"
-    :interval => "{@value} over {opener}{start}, {end}{closer}"
-    :hold => "{@value} held over {opener}{start}, {end}{closer}"
+    :event => "{@value} at {@start.describe()}"
+    :interval => "{@value} over {@describe_ends()}"
+    :hold => "{@value} held over {@describe_ends()}"
   }
 }
+
+fn Item.describe_ends(self) -> Text {
+  opener = if @start is :closed(_) { '[' } else { '(' }
+  closer = if @end is :closed(_) { ']' } else { ')' }
+  "{opener}{@start.describe()}, {@end.describe()}{closer}"
+}
+
+fn Bound.describe(self) -> Text { @time().map(at => at.label()) else "..." }

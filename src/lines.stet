@@ -115,6 +115,9 @@ fn read_line(number: Int, content: Str) -> Line fails ParseError {
 }
 
 fn is_one_column(char: Char) -> Bool {
+  claim result == fills_one_column(char)
+
+  if char is ' '..='~' { return true }
   unicode.is_printable(char)
     and unicode.char_width(char) == 1
     and not unicode.is_default_ignorable(char)

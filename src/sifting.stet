@@ -66,7 +66,7 @@ fn Canvas.sift(self, lanes: [Lane<T, V>]) -> Sifted<T, V> {
   sifted
 }
 
-// Returns the marks and the sound items of one lane.
+// Returns one lane's marks, and those of its items that are sound.
 fn Canvas.sift_items(
   self,
   lane: Str,
@@ -98,24 +98,23 @@ fn Canvas.sift_items(
     }
   }
 
-  var marks = List<Mark>(), sound = List<Item<T, V>>()
+  var marks = List<Mark>()
   marks.reserve(items.size)
-  sound.reserve(items.size)
-  for item in take items {
-    match take @place_item(item) {
-      :placed(mark) => {
-        marks.push(mark)
-        sound.push(item)
-      }
-      :refused(problems) => {
-        is_sound = has_good_name and problems.all(problem => problem.time() is not none)
-        if is_sound { sound.push(item) }
-        rejects.push(Reject { lane, subject: :item(item), problems, is_sound })
-      }
-    }
-  }
 
-  (marks, sound)
+  // The items stay in their own list, since filling a second one slows down every drawing.
+  items.retain(item => match take @place_item(item) {
+    :placed(mark) => {
+      marks.push(mark)
+      true
+    }
+    :refused(problems) => {
+      is_sound = has_good_name and problems.all(problem => problem.time() is not none)
+      rejects.push(Reject { lane, subject: :item(item), problems, is_sound })
+      is_sound
+    }
+  })
+
+  (marks, items)
 }
 
 fn problem_with_name<T: Time>(name: Str, taken: Set<Text>) -> DrawProblem<T>? {
