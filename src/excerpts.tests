@@ -1,8 +1,6 @@
 // What a report is narrowed to when it's too long to print, and which difference is the first.
-import /tests/helpers { Color, interval }
-import /tests/sketches { Sketch, lane_at }
-
-fn letters() -> Legend<Text> { Legend([('a', "A"), ('b', "B")]) }
+import /tests/helpers { Color, capitals, interval }
+import /tests/sketches { Sketches, lane_at }
 
 fn ant(at: Int) -> Event<Int, Text> { Event { at, value: "ant" } }
 
@@ -61,7 +59,7 @@ test "an excerpt is refitted if its own lane is small enough, though the whole p
 
 // The lane `x` has A at 0, 4, ... 1196.
 fn long_diagram(below: Str) -> Diagram<Int, Text> {
-  parse<Int, Text>("1 | 0\nx | {"a---".repeat(300)}\n{below}", letters())
+  parse<Int, Text>("1 | 0\nx | {"a---".repeat(300)}\n{below}", capitals())
 }
 
 // It lacks the last A, and has a B.
@@ -96,7 +94,6 @@ fn rank(line: Str) -> (Int, Int) {
   if item == "..." { (1, 0) } else { (2, item.to_int() else panic("it starts at a time")) }
 }
 
-type Sketches = List<Sketch> where it.size <= 4
 type Extra = nothing | backward_interval | bad_name | repeated_name
 
 test "no difference starts before the first, and none that ties with it is listed before it" (

@@ -1,10 +1,10 @@
 // Fits rulers to generated data in each type of time, and checks them against a plain model.
 import time { Date, TimeOfDay }
 import timeline { Event, FitError, Lane }
-import ./fit_model { Count, Rounded, Spread, best_step, distance, expect_ruler, times_in }
-import ./helpers { Color, colors }
+import ./fit_model { Count, Rounded, Spread, best_step, distance, expect_ruler }
+import ./helpers { Color, colors, parse }
 import ./plans { Counted, Few }
-import ./sketches { Sketch, in_order, lane_at }
+import ./sketches { Sketch, in_order, lane_at, times_in }
 
 // `step` is given if it's some, and chosen otherwise.
 fn check_fit<T: Rounded>(spread: Spread, drawn: [List<Sketch>], step: Int?) {
@@ -23,7 +23,7 @@ fn check_fit<T: Rounded>(spread: Spread, drawn: [List<Sketch>], step: Int?) {
   }
 
   expect between.is_empty()
-  expect timeline.parse<T, Color>(text, colors()).lanes == lanes.map(lane => in_order(lane))
+  expect parse<T>(text).lanes == lanes.map(lane => in_order(lane))
   lines = text.lines()
   expect_ruler(lines[0], lines[1], times, step else best_step(lanes, Int.max_value()))
 }
@@ -72,7 +72,7 @@ fn check_strides(start: Moment, strides: [Int], step: Duration) {
   for stride in strides { times.push(times[times.size - 1] + stride * step) }
   lane = Lane<Moment, Color> { name: "x", events: times.map(at => Event { at, value: :blue }) }
   text = timeline.fit([lane], colors(), Moment.write_step(step.micros()))
-  expect timeline.parse<Moment, Color>(text, colors()).lanes == [lane]
+  expect parse<Moment>(text).lanes == [lane]
   expect_ruler(text.lines()[0], text.lines()[1], times, step.micros())
 }
 
@@ -104,6 +104,5 @@ test "any Ints and any lengths read back" (
 fn reads_back<T: Rounded>(times: [T], drawn: [Sketch]) {
   lane =
     lane_at(times.sorted(), "x", drawn + [Sketch { shape: :event, from: 0, to: 0, color: :blue }])
-  expect timeline.parse<T, Color>(timeline.fit([lane], colors()), colors()).lanes
-    == [in_order(lane)]
+  expect parse<T>(timeline.fit([lane], colors())).lanes == [in_order(lane)]
 }

@@ -1,15 +1,11 @@
 // Compares generated results with generated diagrams in each type of time, and reads both sides
 // back from the picture.
 import time { Date, TimeOfDay }
-import timeline { Diagram, Lane, Mismatch }
-import ./fit_model { Rounded, Spread, best_step, expect_ruler, times_in }
-import ./helpers { Color, colors }
-import ./plans { Counted, Plan, write_ruler }
-import ./sketches { Sketch, in_order, lane_at }
-
-type Sketches = List<Sketch> where it.size <= 6
-
-fn parse<T: Rounded>(text: Str) -> Diagram<T, Color> { timeline.parse<T, Color>(text, colors()) }
+import timeline { Mismatch }
+import ./fit_model { Rounded, Spread, best_step, expect_ruler }
+import ./helpers { parse }
+import ./plans { Plan, write_ruler }
+import ./sketches { Sketches, in_order, lane_at, times_in }
 
 fn check_refit<T: Rounded>(plan: Plan, spread: Spread, drawn: [Sketches; 3]) {
   ruler = write_ruler<T>(plan)

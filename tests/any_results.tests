@@ -1,7 +1,7 @@
 // Changes a diagram's own lanes in generated ways, and checks the verdict against a plain model.
 import timeline { Lane, Legend, Mismatch }
 import ./helpers { Color, hold, interval }
-import ./sketches { Sketch, lane_at }
+import ./sketches { Sketch, Sketches, lane_at }
 
 const ruler = "2 | 0 4 ~ 21"
 const column_times = [0, 2, 4, 6, 21, 23]
@@ -13,7 +13,6 @@ const all_times = [-2, 0, 2, 3, 4, 6, 10, 21, 23, 25]
 const names: List<Text> = ["x", "y", "z", "a|b"]
 
 type Which = Int where 0 <= it < 4
-type Sketches = List<Sketch> where it.size <= 4
 type Changes = List<Change> where it.size <= 3
 
 type Change =

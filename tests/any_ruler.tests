@@ -1,11 +1,9 @@
 // Reads generated rulers in each type of time, and reads and draws rows beneath them.
 import time { Date, TimeOfDay }
-import timeline { Diagram, DrawError, DrawProblem, Event, Hold, Interval, Lane, ParseError }
-import ./helpers { Color, colors }
+import timeline { DrawError, DrawProblem, Event, Hold, Interval, Lane, ParseError }
+import ./helpers { Color, parse }
 import ./plans { Counted, Few, Plan, label, write_ruler }
-import ./sketches { Sketch, in_order, lane_at }
-
-fn parse<T: Counted>(text: Str) -> Diagram<T, Color> { timeline.parse<T, Color>(text, colors()) }
+import ./sketches { Sketch, ends_in, in_order, lane_at, times_in }
 
 fn check_columns<T: Counted>(plan: Plan) {
   ruler = write_ruler<T>(plan)
@@ -163,14 +161,6 @@ fn problem_at<T: Counted>(timed: [(Int, T)], at: T) -> DrawProblem<T>? {
   if right == left + 1 { :between_columns(at, before, after) } else { :in_break(at, before, after) }
 }
 
-fn times_in<T: Counted>(lane: Lane<T, Color>) -> List<T> {
-  lane.events.map(event => event.at)
-    + lane.intervals.filter_map(interval => interval.start.time())
-    + lane.intervals.filter_map(interval => interval.end.time())
-    + lane.holds.map(hold => hold.from)
-    + lane.holds.filter_map(hold => hold.until)
-}
-
 // The data's times are those of the columns, and those that are one unit either side of them.
 fn check_named_times<T: Counted>(plan: Plan, drawn: [List<Sketch>]) {
   ruler = write_ruler<T>(plan)
@@ -183,10 +173,10 @@ fn check_named_times<T: Counted>(plan: Plan, drawn: [List<Sketch>]) {
   var error = DrawError<T> { obstacles: [] }
   _ = diagram.draw(lanes) catch failure { error = failure }
 
-  used = lanes.flat_map(lane => times_in(lane))
+  used = times_in(lanes)
   expect error.times() == times.filter(at => used.has(at) and problem_at(timed, at) is not none)
   for lane in lanes {
-    expected = times_in(lane).filter_map(at => problem_at(timed, at))
+    expected = ends_in(lane).filter_map(at => problem_at(timed, at))
     found = error.obstacles.filter(each => each.lane == lane.name).map(each => each.problem)
     expect found.size == expected.size and expected.all(problem => found.has(problem))
   }

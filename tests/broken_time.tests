@@ -1,7 +1,9 @@
 // A caller's type that breaks the rules of `Time` mustn't get a wrong answer.
 import sim
 import tasks
-import timeline { Diagram, Event, Hold, Interval, Lane, Legend, Time }
+import timeline { Event, Hold, Interval, Lane, Time }
+import ./helpers { Color, parse }
+import ./plans { label }
 
 // Its ticks are microseconds, so they round it.
 data Nanos { count: Int }
@@ -25,11 +27,13 @@ Hour is Time {
   fn label(self) -> Text { "{@number}" }
 }
 
-fn parse<T: Time>(text: Str) -> Diagram<T, Int> { timeline.parse<T, Int>(text, Legend([('a', 1)])) }
-
 test "a result that's 500 ns late doesn't pass" {
   diagram = parse<Nanos>("1 | 0\nx | -a")
-  late = Lane<Nanos, Int> { name: "x", events: [Event { at: Nanos { count: 1500 }, value: 1 }] }
+  late = Lane<Nanos, Color> {
+    name: "x",
+    events: [Event { at: Nanos { count: 1500 }, value: :amber }],
+  }
+
   sim.allow_panics(1)
   expect tasks.isolated(() => diagram.assert_matches([late])) fails tasks.StopReport { .. }
 }
@@ -43,11 +47,11 @@ test "a check only passes if every time is exactly the one that was drawn" (erro
     count: [0, 1000, 3000, 1000, 3000][at] + if at == wrong { error } else { 0 },
   })
 
-  lane = Lane<Nanos, Int> {
+  lane = Lane<Nanos, Color> {
     name: "x",
-    events: [Event { at: times[0], value: 1 }],
-    intervals: [Interval { start: :closed(times[1]), end: :open(times[2]), value: 1 }],
-    holds: [Hold { from: times[3], until: times[4], value: 1 }],
+    events: [Event { at: times[0], value: :amber }],
+    intervals: [Interval { start: :closed(times[1]), end: :open(times[2]), value: :amber }],
+    holds: [Hold { from: times[3], until: times[4], value: :amber }],
   }
 
   sim.allow_panics(1)

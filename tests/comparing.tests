@@ -1,7 +1,7 @@
 import sim
 import tasks
 import timeline { Lane, Legend, Mismatch, ParseError }
-import ./helpers { Color, capitals, event, hold, interval, parse, span }
+import ./helpers { Color, event, hold, interval, parse, parse_capitals, span }
 
 const drawing = """
   5     | 0   20 ~ 100
@@ -11,14 +11,14 @@ const drawing = """
   """
 
 test "results that match pass, in any order" {
-  diagram = parse(drawing)
+  diagram = parse<Int>(drawing)
   var actual = diagram.lanes.reversed()
   for edit lane in actual { lane.events.reverse() }
   expect diagram.check(actual + [Lane<Int, Color> { name: "idle" }]) succeeds
 }
 
 test "results are drawn beneath, with what differs and what can't be drawn" {
-  diagram = parse(drawing)
+  diagram = parse<Int>(drawing)
   actual: List<Lane<Int, Color>> = [
     Lane { name: "door", events: [event(100, :crimson)] },
     Lane { name: "bell", events: [event(0, :amber)], holds: [hold(12, 10, :blue)] },
@@ -58,7 +58,7 @@ test "results are drawn beneath, with what differs and what can't be drawn" {
 }
 
 test "a lane that's left out is missing, unless it's an input" {
-  diagram = parse("1   | 0\nin  | a-\nout | -b")
+  diagram = parse<Int>("1   | 0\nin  | a-\nout | -b")
   expect diagram.check([diagram.lane("out")]) fails Mismatch { .. }
   expect diagram.check([diagram.lane("out")], inputs: ["in"]) succeeds
   expect diagram.check([], inputs: ["in"]) fails Mismatch { .. }
@@ -68,7 +68,7 @@ test "a lane that's left out is missing, unless it's an input" {
 }
 
 test "a result that can't be drawn fails, though the rest match" {
-  diagram = parse("2 | 0\nx | a-")
+  diagram = parse<Int>("2 | 0\nx | a-")
   expect diagram.check([
     Lane { name: "x", events: [event(0, :amber), event(each(1, 4), :amber)] },
   ]) fails Mismatch { .. }
@@ -106,7 +106,10 @@ test "two letters with one value are the same, and a value that equals nothing n
 }
 
 test "a name that couldn't be drawn again is refused when it's read" {
-  expect parse("1         | 0\nx [a] [b] | a") fails ParseError { problem: :misplaced('['), .. }
+  expect parse<Int>("1         | 0\nx [a] [b] | a") fails ParseError {
+    problem: :misplaced('['),
+    ..,
+  }
 }
 
 const rows = [
@@ -117,9 +120,9 @@ const rows = [
 
 test "a check passes only for the same picture, and points at any other" {
   for left in rows {
-    diagram = parse("  | 0   4\nx {left}")
+    diagram = parse<Int>("  | 0   4\nx {left}")
     for right in rows {
-      actual = parse("1 | 0\nx {right}").lanes
+      actual = parse<Int>("1 | 0\nx {right}").lanes
       passes = {
         diagram.check(actual)
         true
@@ -134,7 +137,7 @@ test "a check passes only for the same picture, and points at any other" {
 }
 
 test "intervals of one value that swap their ends differ with no carets" {
-  diagram = timeline.parse<Int, Text>("1 | 0\nx | [a--)--\n  | --[a--)", capitals())
+  diagram = parse_capitals<Int>("1 | 0\nx | [a--)--\n  | --[a--)")
   swapped = Lane<Int, Text> { name: "x", intervals: [span("A", "0", "6"), span("A", "2", "4")] }
   expect diagram.check([swapped]) fails Mismatch { picture } and picture == """
     1 | 0
@@ -153,7 +156,7 @@ test "intervals of one value that swap their ends differ with no carets" {
 }
 
 test "an assertion panics just when the results differ" {
-  diagram = parse("1   | 0\nin  | a-\nout | -b")
+  diagram = parse<Int>("1   | 0\nin  | a-\nout | -b")
   diagram.assert_matches([diagram.lane("out")], inputs: ["in"])
   sim.allow_panics(1)
   expect tasks.isolated(() => diagram.assert_matches([])) fails tasks.StopReport { .. }

@@ -1,8 +1,8 @@
-import timeline { DrawError, Lane }
+import timeline { Lane }
 import ./helpers { Color, event, hold, interval, parse }
 
 fn redraw(text: Str) -> Text {
-  diagram = parse(text)
+  diagram = parse<Int>(text)
   diagram.draw(diagram.lanes)
 }
 
@@ -31,7 +31,7 @@ test "items that overlap go on more rows, and ties stay in order" {
     holds: [hold(0, 4, :amber), hold(2, 3, :blue)],
   }
 
-  expect parse("| 0     6").draw([lane]) == """
+  expect parse<Int>("| 0     6").draw([lane]) == """
       | 0     6
     x | [a-]--a
       | -c-[b)-
@@ -50,7 +50,7 @@ test "an interval that's too short for its letter has it in the margin" {
     ),
   }
 
-  expect parse("| 0   4").draw([lane]) == """
+  expect parse<Int>("| 0   4").draw([lane]) == """
             | 0   4
     cpu [a] | [)[|)
         [b] | -[)--
@@ -60,7 +60,7 @@ test "an interval that's too short for its letter has it in the margin" {
 
 test "nothing is drawn if any time has no column" {
   lanes = [Lane { name: "x", events: [event(4, :amber), event(3, :blue), event(99, :blue)] }]
-  diagram = parse("| 0 4")
+  diagram = parse<Int>("| 0 4")
   _ = diagram.draw(lanes) catch error {
     expect error.times() == [3, 99]
     return

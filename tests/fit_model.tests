@@ -4,6 +4,7 @@ import time { Date, TimeOfDay }
 import timeline { Lane, Time }
 import ./helpers { Color }
 import ./plans { Counted, Few }
+import ./sketches { times_in }
 
 pub trait Rounded: Counted {
   // The round steps, in the type's smallest unit.
@@ -77,19 +78,6 @@ pub fn Spread.times<T: Rounded>(self) -> List<T> {
     count = next
   }
 
-  times
-}
-
-// In order, and once each.
-pub fn times_in<T: Rounded>(lanes: [Lane<T, Color>]) -> List<T> {
-  var times = lanes.flat_map(
-    lane => lane.events.map(event => event.at)
-      + lane.intervals.flat_map(each => [each.start, each.end].filter_map(bound => bound.time()))
-      + lane.holds.map(hold => hold.from)
-      + lane.holds.filter_map(hold => hold.until)
-  )
-  times.sort()
-  times.dedup()
   times
 }
 

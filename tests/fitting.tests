@@ -1,6 +1,6 @@
 import time { Date, TimeOfDay }
 import timeline { DrawProblem, Event, FitError, Hold, Interval, Lane, Time }
-import ./helpers { at, capitals, point, span }
+import ./helpers { at, capitals, parse_capitals, point, span }
 
 fn fit<T: Time>(lanes: [Lane<T, Text>], step: Str = "") -> Text {
   timeline.fit(lanes, capitals(), step)
@@ -52,7 +52,7 @@ test "ten spaces stay, and eleven become a break" {
 test "the smallest and the largest Int share a ruler" {
   lane = points<Int>("{Int.min_value()} {Int.max_value()}")
   expect step_for(lane) == "5"
-  expect timeline.parse<Int, Text>(fit([lane]), capitals()).lanes == [lane]
+  expect parse_capitals<Int>(fit([lane])).lanes == [lane]
 }
 
 test "moments, lengths and dates have short labels" {
@@ -189,7 +189,7 @@ test "an item that starts and ends at such a time has it named once, where `draw
   ]
   between = DrawProblem<Int>.between_columns(1, 0, 2)
   expect refusal(lanes, "2").obstacles.map(each => each.problem) == [between, :no_length]
-  expect timeline.parse<Int, Text>("2 | 0 4", capitals()).draw(lanes) fails error
+  expect parse_capitals<Int>("2 | 0 4").draw(lanes) fails error
     and error.obstacles.map(each => each.problem) == [between, between, :no_length]
 }
 

@@ -4,11 +4,11 @@ pub type Color = amber | blue | crimson
 
 pub fn colors() -> Legend<Color> { Legend([('a', :amber), ('b', :blue), ('c', :crimson)]) }
 
-pub fn parse(text: Str) -> Diagram<Int, Color> { timeline.parse<Int, Color>(text, colors()) }
+pub fn parse<T: Time>(text: Str) -> Diagram<T, Color> { timeline.parse<T, Color>(text, colors()) }
 
 // The message that a diagram is refused with.
-pub fn refusal(text: Str) -> Text {
-  _ = parse(text) catch error { return "{error}" }
+pub fn refusal<T: Time>(text: Str) -> Text {
+  _ = parse<T>(text) catch error { return "{error}" }
   "accepted"
 }
 
@@ -30,8 +30,12 @@ pub fn chars_where(is_wanted: fn(Char) -> Bool) -> List<Char> {
     .filter(char => is_wanted(char))
 }
 
-// The legend of the tests on fitting, in which Z has no letter.
+// The legend of the tests whose values are texts, in which Z has no letter.
 pub fn capitals() -> Legend<Text> { Legend([('a', "A"), ('b', "B")]) }
+
+pub fn parse_capitals<T: Time>(text: Str) -> Diagram<T, Text> {
+  timeline.parse<T, Text>(text, capitals())
+}
 
 pub fn at<T: Time>(label: Str) -> T { T.read_label(label, none) else panic("it's a label") }
 

@@ -2,7 +2,7 @@ import timeline { Lane, ParseError }
 import ./helpers { event, hold, interval, parse, refusal }
 
 test "a value is held until the next letter or gap, or for good" {
-  expect parse("""
+  expect parse<Int>("""
       | 0    5    10
     x = -a==bcc-a= b=>
     """)
@@ -18,13 +18,16 @@ test "a value is held until the next letter or gap, or for good" {
 }
 
 test "a value can be held across a break, but can't change in one" {
-  expect parse("1 | 0 ~ 90\nx = a={each("~~", "==", "  ")}-").lane("x").holds
+  expect parse<Int>("1 | 0 ~ 90\nx = a={each("~~", "==", "  ")}-").lane("x").holds
     == [hold(0, 90, :amber)]
-  expect parse("1 | 0 ~ 90\nx = a={each("--", "b=")}-") fails ParseError { problem: :no_time, .. }
+  expect parse<Int>("1 | 0 ~ 90\nx = a={each("--", "b=")}-") fails ParseError {
+    problem: :no_time,
+    ..,
+  }
 }
 
 test "one lane can have all three kinds of item" {
-  expect parse("1 | 0\nx | a[b)\n  = -c>").lanes == [
+  expect parse<Int>("1 | 0\nx | a[b)\n  = -c>").lanes == [
     Lane {
       name: "x",
       events: [event(0, :amber)],
@@ -35,14 +38,13 @@ test "one lane can have all three kinds of item" {
 }
 
 test "a held value has to say how it starts and ends" {
-  expect refusal("1 | 0\nx = a==")
+  expect refusal<Int>("1 | 0\nx = a==")
     == "line 2, column 8: a held value has to end with `-`, or run on with `>`"
-  expect refusal("1 | 0\nx | a==-")
+  expect refusal<Int>("1 | 0\nx | a==-")
     == "line 2, column 6: `=` has to follow a letter, in a row that has `=` after its name"
-  expect parse("1 | 0\nx = {each("==a-", "a-=-", "->", "a>-", "[a)", "a~-")}") fails ParseError {
-    problem: :misplaced(_),
-    ..,
-  }
+  expect parse<Int>(
+    "1 | 0\nx = {each("==a-", "a-=-", "->", "a>-", "[a)", "a~-")}"
+  ) fails ParseError { problem: :misplaced(_), .. }
 
-  expect parse("1     | 0\nx [a] = b-") fails ParseError { problem: :misplaced('['), .. }
+  expect parse<Int>("1     | 0\nx [a] = b-") fails ParseError { problem: :misplaced('['), .. }
 }

@@ -4,7 +4,7 @@ import unicode
 import ./helpers { event, parse }
 
 test "a lane isn't found by part of its name, or in another case" {
-  diagram = parse("""
+  diagram = parse<Int>("""
     1     | 0
     room2 | a--
     Room  | -a-
@@ -39,7 +39,7 @@ const names: List<Text> = [
 test "names that are nearly the same are told apart" {
   first = each(names)
   for second in names.filter(name => name != first) {
-    diagram = parse(
+    diagram = parse<Int>(
       [("1", "0"), (first, "a"), (second, "-b")]
         .map(((margin, cells)) => "{unicode.pad_end(margin, 10)}| {cells}\n")
         .join("")

@@ -1,11 +1,11 @@
 // A comparison isn't refitted if its picture would have more than 10,000,000 cells.
 import timeline { Event, Hold, Interval, Lane, Mismatch, Time }
-import ./helpers { Color, capitals, event, parse }
-import ./sketches { Sketch, lane_at }
+import ./helpers { Color, capitals, event, parse, parse_capitals }
+import ./sketches { Sketches, lane_at }
 
 // The picture that a check fails with.
 fn failure<T: Time>(text: Str, actual: [Lane<T, Text>], inputs: [Str] = []) -> Text {
-  diagram = timeline.parse<T, Text>(text, capitals())
+  diagram = parse_capitals<T>(text)
   diagram.check(actual, inputs) catch Mismatch { picture } { return picture }
   "passed"
 }
@@ -47,20 +47,18 @@ test "with one more row it keeps my ruler, and lists each result that has no col
   }
 }
 
-type Sketches = List<Sketch> where it.size <= 6
-
 // The rows are counted in a small picture that needs no refit. Then one lane widens it to 5,000
 // columns, and empty ones bring it just to the limit.
 test "every row of a lane counts, on both sides, and no other line does" (drawn: [Sketches; 5]) {
   set_time_limit(120s)
   times = List.filled_by(8, at => at)
-  text = parse("1 | 0         10").draw([
+  text = parse<Int>("1 | 0         10").draw([
     lane_at(times, "input", drawn[0]),
     lane_at(times, "left out", drawn[1]),
     lane_at(times, "both", drawn[2]),
   ])
 
-  diagram = parse(text)
+  diagram = parse<Int>(text)
   var actual: List<Lane<Int, Color>> = [
     lane_at(times, "both", drawn[3]),
     lane_at(times, "new", drawn[4]),
@@ -114,6 +112,6 @@ test "a diagram that I ask for has no limit" {
 
 test "results that match pass, however large their picture is" {
   set_time_limit(120s)
-  diagram = timeline.parse<Int, Text>("1 | 0\nx | " + "a".repeat(5000), capitals())
+  diagram = parse_capitals<Int>("1 | 0\nx | " + "a".repeat(5000))
   expect diagram.check([busy()] + empty_lanes(2000)) succeeds
 }

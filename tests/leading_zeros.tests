@@ -2,21 +2,22 @@
 import time { TimeOfDay }
 import timeline { Legend, ParseError, Time }
 import ./helpers { parse, refusal }
+import ./plans { label }
 
 test "a digit for each column isn't read as one label" {
-  expect refusal("1 | 0123456789\nx | --a----b--")
+  expect refusal<Int>("1 | 0123456789\nx | --a----b--")
     == "line 1, column 5: `0123456789` has a leading zero. A label is one number, for one column"
-  expect parse(each("1 | 00   05", "1 | -05")) fails ParseError { line: 1, column: 5, .. }
-  expect parse("1 | 0    05") fails ParseError { line: 1, column: 10, .. }
+  expect parse<Int>(each("1 | 00   05", "1 | -05")) fails ParseError { line: 1, column: 5, .. }
+  expect parse<Int>("1 | 0    05") fails ParseError { line: 1, column: 10, .. }
 }
 
 test "a label with no leading zero is one number, however long it is" {
-  expect parse("1 | 0    5    10").time_at(10) == 10
-  expect parse("1 | 123456789").time_at(1) == 123_456_790
+  expect parse<Int>("1 | 0    5    10").time_at(10) == 10
+  expect parse<Int>("1 | 123456789").time_at(1) == 123_456_790
 }
 
 test "a step, or a label of another type, can begin with a zero" {
-  expect parse("05 | 0\nx  | --").time_at(1) == 5
+  expect parse<Int>("05 | 0\nx  | --").time_at(1) == 5
   expect timeline.parse<TimeOfDay, Int>("10m | 09:00 10:00", Legend([])) succeeds
   expect timeline.parse<Duration, Int>("1m | 05m", Legend([])).time_at(0) == 5m
 }
@@ -40,7 +41,7 @@ test "a label of the caller's own type can begin with a zero" {
 
 test "the zero isn't blamed for a label that's wrong in another way" {
   label = each("09:30", "0.5", "05m", "0x10", "-+05")
-  expect refusal("1 | {label}") == "line 1, column 5: can't read `{label}` as an exact time"
+  expect refusal<Int>("1 | {label}") == "line 1, column 5: can't read `{label}` as an exact time"
   expect timeline.parse<Duration, Int>("1m | {each("00", "05")}", Legend([])) fails ParseError {
     problem: :bad_label(_),
     ..,
@@ -59,9 +60,9 @@ fn check_label(label: Str) {
   for before in ["", "{first} ~ ", "{first}~"] {
     ruler = "1 | {before}{label}"
     if number_written(label) is some(number) {
-      expect parse(ruler).time_at(before.size) == number
+      expect parse<Int>(ruler).time_at(before.size) == number
     } else {
-      expect refusal(ruler).starts_with("line 1, column {5 + before.size}: ")
+      expect refusal<Int>(ruler).starts_with("line 1, column {5 + before.size}: ")
     }
   }
 }
@@ -82,5 +83,5 @@ test "a label is accepted just when it's a number as that's written" {
 test "a digit for each column is refused, however wide the ruler is" {
   label = each("", "+", "-") + "0123456789".repeat(8)[..each(2..=80)]
   check_label(label)
-  expect refusal("1 | {label}").contains("`{label}` has a leading zero")
+  expect refusal<Int>("1 | {label}").contains("`{label}` has a leading zero")
 }

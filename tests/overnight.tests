@@ -1,9 +1,7 @@
 // Rulers of Moments that run past midnight on clock times alone.
 import time { TimeOfDay }
-import timeline { Diagram, Event, FitError, Lane, Mismatch, ParseError, Time }
-import ./helpers { at, capitals, point, span }
-
-fn parse<T: Time>(text: Str) -> Diagram<T, Text> { timeline.parse<T, Text>(text, capitals()) }
+import timeline { Event, FitError, Lane, Mismatch, ParseError, Time }
+import ./helpers { at, capitals, parse_capitals, point, span }
 
 // A lane with A at each of these times.
 fn job(labels: Str) -> Lane<Moment, Text> {
@@ -15,7 +13,7 @@ fn night_shift(end: Str) -> Lane<Moment, Text> {
 }
 
 test "a clock time that's earlier in the day than the label before is on the next day" {
-  expect parse<Moment>("""
+  expect parse_capitals<Moment>("""
     1h  | 2027-03-01T14:00  08:00   16:00
     ann | --------[a------)---------b----
     """).lanes
@@ -23,7 +21,7 @@ test "a clock time that's earlier in the day than the label before is on the nex
 }
 
 test "so is the same clock time, after a break too, and at the end of a year" {
-  expect parse<Moment>("""
+  expect parse_capitals<Moment>("""
     15m | 2027-12-31T22:00 ~ 06:00 ~ 06:00
     job | a----------------~~a-----~~a----
     """).lanes
@@ -31,7 +29,7 @@ test "so is the same clock time, after a break too, and at the end of a year" {
 }
 
 test "two labels on either side of midnight show the step" {
-  expect parse<Moment>("""
+  expect parse_capitals<Moment>("""
         | 2027-03-01T23:50    00:10
     job | ----------a---------b----
     """).lanes
@@ -44,27 +42,26 @@ test "two labels on either side of midnight show the step" {
 }
 
 test "the first label still needs its date, and a time of day still ends at midnight" {
-  expect parse<Moment>("1h | 22:00   06:00") fails ParseError {
+  expect parse_capitals<Moment>("1h | 22:00   06:00") fails ParseError {
     column: 6,
     problem: :bad_label("22:00"),
     ..,
   }
 
-  expect parse<TimeOfDay>("1h | 22:00   06:00") fails ParseError {
+  expect parse_capitals<TimeOfDay>("1h | 22:00   06:00") fails ParseError {
     column: 14,
     problem: :off_scale(none),
     ..,
   }
 
-  expect parse<TimeOfDay>(each("1m | 22:00 ~ 06:00", "1m | 22:00 ~ 22:00")) fails ParseError {
-    problem: :not_later(some("22:05")),
-    ..,
-  }
+  expect parse_capitals<TimeOfDay>(
+    each("1m | 22:00 ~ 06:00", "1m | 22:00 ~ 22:00")
+  ) fails ParseError { problem: :not_later(some("22:05")), .. }
 }
 
 // The time of a label that follows another, after a break.
 fn after(first: Str, label: Str) -> Text {
-  diagram = parse<Moment>("1us | {first} ~ {label}")
+  diagram = parse_capitals<Moment>("1us | {first} ~ {label}")
   Time.label(diagram.time_at(first.size + 3) else panic("a label's column has a time"))
 }
 
@@ -80,14 +77,14 @@ test after {
 
 test "a label that has a date never moves, and nor does a clock time that the columns have passed" {
   label = each("2027-03-01T06:00", "2027-03-01T22:00", "2027-03-01", "23:00", "06:00")
-  expect parse<Moment>("1h | 2027-03-01T22:00 ~ {label}") fails ParseError {
+  expect parse_capitals<Moment>("1h | 2027-03-01T22:00 ~ {label}") fails ParseError {
     problem: :not_later(some("2027-03-02T14:00")),
     ..,
   }
 }
 
 test "a clock time can pass the year 9999, but not the last Moment" {
-  expect parse<Moment>("1m | 9999-12-31T22:00 ~ 06:00").time_at(19)
+  expect parse_capitals<Moment>("1m | 9999-12-31T22:00 ~ 06:00").time_at(19)
     == at<Moment>("9999-12-31T22:00") + 8h
   last = Moment.checked_from_micros(1 << 59) else panic("it's the last moment")
   expect Moment.read_label("00:00", last - 1us) is none
@@ -145,7 +142,7 @@ test "a fitted ruler can pass the year 9999, until a label needs its date" {
 }
 
 test "a refitted ruler has clock times too, and the lines around it keep their dates" {
-  diagram = parse<Moment>("1h  | 2027-03-01T22:00\nann | [a------)")
+  diagram = parse_capitals<Moment>("1h  | 2027-03-01T22:00\nann | [a------)")
   diagram.check([night_shift("2027-03-02T06:30")]) catch Mismatch { picture } {
     expect picture == """
       # refitted, since the diagram has no column for 2027-03-02T06:30

@@ -1,5 +1,6 @@
 import timeline { Event, FitError, Lane, Legend, ParseError, ParseProblem, Time }
-import ./helpers { capitals, point }
+import ./helpers { capitals, parse_capitals, point }
+import ./plans { label }
 
 // A position in music of four beats to the bar, written as 2.3. Both count from 1.
 data Beat { bar: Int, beat: Int }
@@ -184,7 +185,7 @@ Page is Time {
 }
 
 test "a type can refuse a label with a problem of its choice" {
-  expect timeline.parse<Page, Text>("1 | 1,000", capitals()) fails ParseError {
+  expect parse_capitals<Page>("1 | 1,000") fails ParseError {
     line: 1,
     column: 5,
     problem: :misplaced(','),
@@ -192,7 +193,7 @@ test "a type can refuse a label with a problem of its choice" {
 }
 
 test "a type can refuse a label that's one space after another, and fitting then leaves it out" {
-  expect timeline.parse<Page, Text>("1 | 0 2", capitals()) fails ParseError {
+  expect parse_capitals<Page>("1 | 0 2") fails ParseError {
     line: 1,
     column: 7,
     problem: :bad_label("2"),

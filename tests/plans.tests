@@ -4,6 +4,7 @@
 // conversions can't cancel itself out.
 import time { Date, TimeOfDay }
 import timeline { Time }
+import ./helpers { at }
 
 // A type of time, counted in its smallest unit.
 pub trait Counted: Time + Ordered {

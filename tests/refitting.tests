@@ -1,12 +1,10 @@
 import time { TimeOfDay }
-import timeline { Diagram, DrawError, Event, Lane, Legend, Mismatch, Time }
-import ./helpers { at, capitals, point, span }
-
-fn parse<T: Time>(text: Str) -> Diagram<T, Text> { timeline.parse<T, Text>(text, capitals()) }
+import timeline { DrawError, Event, Lane, Legend, Mismatch, Time }
+import ./helpers { at, parse_capitals, point, span }
 
 // The picture that a check fails with, which has to be the one from `compare`.
 fn failure<T: Time>(text: Str, actual: [Lane<T, Text>], inputs: [Str] = []) -> Text {
-  diagram = parse<T>(text)
+  diagram = parse_capitals<T>(text)
   diagram.check(actual, inputs) catch Mismatch { picture } {
     expect diagram.compare(actual, inputs) == picture
     return picture
@@ -40,7 +38,7 @@ test "a meeting that's five minutes late stays in the picture" {
 }
 
 test "drawing under my own ruler still refuses it" {
-  _ = parse<TimeOfDay>(morning).draw(room("09:35", "10:35")) catch DrawError(error) {
+  _ = parse_capitals<TimeOfDay>(morning).draw(room("09:35", "10:35")) catch DrawError(error) {
     expect error.times() == [at<TimeOfDay>("09:35"), at("10:35")]
     return
   }

@@ -10,8 +10,8 @@ fn lane_of(name: Str, items: [Sketch]) -> Lane<Int, Color> { lane_at(column_time
 
 test "data on the columns is drawn, and reads back exactly" (drawn: List<List<Sketch>>) {
   lanes = List.filled_by(drawn.size, at => lane_of("lane {at}", drawn[at]))
-  text = parse(ruler).draw(lanes)
-  again = parse(text)
+  text = parse<Int>(ruler).draw(lanes)
+  again = parse<Int>(text)
   expect again.lanes == lanes.map(in_order)
   expect again.draw(again.lanes) == text
 }
@@ -22,11 +22,11 @@ test "any two items share a lane" {
   spans: List<(u8, u8)> = [(0, 0), (0, 1), (1, 3), (3, 4), (4, 8), (8, 8)]
   items =
     shapes.flat_map(shape => spans.map(((from, to)) => Sketch { shape, from, to, color: :amber }))
-  diagram = parse(ruler)
+  diagram = parse<Int>(ruler)
   for first in items {
     for second in items {
       lane = lane_of("x", [first, Sketch { ..second, color: :blue }])
-      expect parse(diagram.draw([lane])).lanes == [in_order(lane)]
+      expect parse<Int>(diagram.draw([lane])).lanes == [in_order(lane)]
     }
   }
 }
@@ -46,7 +46,7 @@ test "just the times that have no column are named" (
 
   used = events.map(at => Int(at))
     + spans.flat_map(((a, b)) => [min(a, b) - 1, min(a, b), max(a, b), max(a, b) + 1].list())
-  diagram = parse(ruler)
+  diagram = parse<Int>(ruler)
   var named = List<Int>()
   _ = diagram.draw([lane]) catch error { named = error.times() }
   expect named == Set.of(used.filter(at => not column_times.has(at))).keys().sorted()
@@ -56,13 +56,13 @@ test "any name is drawn so that it reads back, or is refused" (name: Text) {
   lanes = [
     lane_of(name, [Sketch { shape: :interval(:closed, :open), from: 0, to: 1, color: :blue }]),
   ]
-  diagram = parse(ruler)
+  diagram = parse<Int>(ruler)
   text = diagram.draw(lanes) catch error {
     expect error.obstacles.map(obstacle => obstacle.problem) == [:bad_name]
     return
   }
 
-  expect parse(text).lanes == lanes
+  expect parse<Int>(text).lanes == lanes
 }
 
 test "names whose width is hard to tell are lined up" {
@@ -80,7 +80,7 @@ test "names whose width is hard to tell are lined up" {
     lane_of(name, [Sketch { shape: :interval(:closed, :open), from: 0, to: 1, color: :blue }]),
     lane_of("long name", []),
   ]
-  expect parse(parse(ruler).draw(lanes)).lanes == lanes
+  expect parse<Int>(parse<Int>(ruler).draw(lanes)).lanes == lanes
 }
 
 // This tries all rows of up to five cells. Column 2 is the break.
@@ -94,10 +94,10 @@ test "a row is refused, or each of its letters is in the data" {
         cells.push_char(alphabet[code / alphabet.size.pow(place) % alphabet.size])
       }
 
-      diagram = parse("1 |0 ~5\nx {separator}{cells}") catch _ { continue }
+      diagram = parse<Int>("1 |0 ~5\nx {separator}{cells}") catch _ { continue }
       lane = diagram.lanes[0]
       expect lane.events.size + lane.intervals.size + lane.holds.size == cells.count("a")
-      expect parse(diagram.draw([lane])).lanes == [lane]
+      expect parse<Int>(diagram.draw([lane])).lanes == [lane]
     }
   }
 }

@@ -1,17 +1,11 @@
 import time { Date, TimeOfDay }
-import timeline { Diagram, Legend, ParseError, Time }
-
-fn parse<T: Time>(ruler: Str) -> Diagram<T, Int> { timeline.parse<T, Int>(ruler, Legend([])) }
+import timeline { ParseError, Time }
+import ./helpers { parse, refusal }
 
 // The time of each column, with `~` for one that has none.
 fn columns<T: Time>(ruler: Str, count: Size) -> Text {
   diagram = parse<T>(ruler)
   List.filled_by(count, column => diagram.time_at(column).map(at => at.label()) else "~").join(" ")
-}
-
-fn refusal<T: Time>(ruler: Str) -> Text {
-  _ = parse<T>(ruler) catch error { return "{error}" }
-  "accepted"
 }
 
 test "the step is written in the margin, or comes from two labels" {

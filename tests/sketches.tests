@@ -1,12 +1,13 @@
 // Makes lanes from generated sketches, for any ruler.
 import timeline { Bound, Event, Hold, Interval, Lane, Time }
-import ./helpers { Color }
+import ./helpers { Color, hold, interval }
 
 pub type Edge = closed | open | unbounded
 pub type Shape = event | interval(Edge, Edge) | hold(Bool)
 
 // `from` and `to` choose among some times, and wrap around if there are fewer.
 pub data Sketch { shape: Shape, from: u8, to: u8, color: Color }
+pub type Sketches = List<Sketch> where it.size <= 6
 
 pub fn bound<T: Time>(edge: Edge, at: T) -> Bound<T> {
   match edge {
@@ -44,4 +45,20 @@ pub fn in_order<T: Time + Ordered>(lane: Lane<T, Color>) -> Lane<T, Color> {
       + started.sorted_by(each => each.start.time() else panic("it has a start")),
     holds: lane.holds.sorted_by(each => each.from),
   }
+}
+
+// The time of each event, and of each end that an interval or a held value has.
+pub fn ends_in<T: Time>(lane: Lane<T, Color>) -> List<T> {
+  lane.events.map(event => event.at)
+    + lane.intervals.filter_map(interval => interval.start.time())
+    + lane.intervals.filter_map(interval => interval.end.time())
+    + lane.holds.map(hold => hold.from)
+    + lane.holds.filter_map(hold => hold.until)
+}
+
+// In order, and once each.
+pub fn times_in<T: Time + Ordered>(lanes: [Lane<T, Color>]) -> List<T> {
+  var times = lanes.flat_map(lane => ends_in(lane)).sorted()
+  times.dedup()
+  times
 }

@@ -1,26 +1,19 @@
 // A date, one space and a clock time look like one Moment, so they can't be two labels.
 import time { Date }
 import timeline { Lane, Time }
-import ./helpers { at, capitals, point }
-
-fn refusal(ruler: Str) -> Text {
-  _ = timeline.parse<Moment, Text>(ruler, capitals()) catch error { return "{error}" }
-  "accepted"
-}
+import ./helpers { at, capitals, parse_capitals, point, refusal }
 
 fn advice(column: Int, joined: Str) -> Text {
   "line 1, column {column}: join this time to the date before it with a `T`, as in `{joined}`"
 }
 
 test "a clock time that's one space after a date is refused, whatever the step" {
-  expect refusal("1h | 2027-03-01 11:00") == advice(17, "2027-03-01T11:00")
-  expect refusal("1h | 2027-03-01 09:00") == advice(17, "2027-03-01T09:00")
-  expect refusal("  | 2027-03-01 22:00") == advice(16, "2027-03-01T22:00")
+  expect refusal<Moment>("1h | 2027-03-01 11:00") == advice(17, "2027-03-01T11:00")
+  expect refusal<Moment>("1h | 2027-03-01 09:00") == advice(17, "2027-03-01T09:00")
+  expect refusal<Moment>("  | 2027-03-01 22:00") == advice(16, "2027-03-01T22:00")
 }
 
-fn time_at(ruler: Str, column: Int) -> Moment? {
-  timeline.parse<Moment, Text>(ruler, capitals()).time_at(column)
-}
+fn time_at(ruler: Str, column: Int) -> Moment? { parse_capitals<Moment>(ruler).time_at(column) }
 
 test "other labels can be one space apart, and a clock time can be further from a date" {
   expect time_at("1d | 2027-03-01 2027-03-12", 11) == at<Moment>("2027-03-12")
@@ -47,7 +40,7 @@ test "two labels are refused just when they look like one moment" (date: Date, m
   ruler = "{margin.pad_end(4)}| {before}{first}{gap}{second}"
   column = before.size + first.size + gap.size
   if "{first}{gap}{second}" == "{date} {second}" and second != whole {
-    expect refusal(ruler) == advice(7 + column, "{date}T{second}")
+    expect refusal<Moment>(ruler) == advice(7 + column, "{date}T{second}")
   } else {
     expect time_at(ruler, before.size) == midnight and time_at(ruler, column) == later
   }
@@ -61,7 +54,7 @@ fn x(later: [Str]) -> Lane<Moment, Text> {
 
 fn fit(lane: Lane<Moment, Text>) -> Text {
   text = timeline.fit([lane], capitals())
-  expect timeline.parse<Moment, Text>(text, capitals()).lanes == [lane]
+  expect parse_capitals<Moment>(text).lanes == [lane]
   text
 }
 
@@ -87,7 +80,7 @@ test "it keeps its column if a break comes next" {
 }
 
 test "a refitted ruler leaves it without a label too" {
-  expect timeline.parse<Moment, Text>("1d | 2027-03-01\nx  | a", capitals()).compare([x([])]) == """
+  expect parse_capitals<Moment>("1d | 2027-03-01\nx  | a").compare([x([])]) == """
     # refitted, since the diagram has no column for 2027-03-01T11:00
     1h | 2027-03-01
     # expected
