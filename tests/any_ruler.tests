@@ -28,17 +28,12 @@ fn check_wrong_label<T: Counted>(plan: Plan, error: Int) {
   if T.at(follower.count + error) is none { return }
   before = ruler.labels.char_list()[..follower.column].map(char => "{char}").join("")
   wrong = label<T>(plan, follower.count + error, follower.previous)
-  _ = parse<T>(ruler.line(ruler.margin, '|', before + wrong)) catch ParseError(refusal) {
-    expect refusal == ParseError {
+  expect parse<T>(ruler.line(ruler.margin, '|', before + wrong)) fails ParseError(found)
+    and found == ParseError {
       line: 1,
       column: 22 + plan.indent + follower.column,
       problem: :off_scale(right.label()),
     }
-
-    return
-  }
-
-  expect false
 }
 
 test "a label that's out by the smallest unit is refused" (plan: Plan, is_late: Bool) {

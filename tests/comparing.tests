@@ -1,7 +1,7 @@
 import sim
 import tasks
 import timeline { Lane, Legend, Mismatch, ParseError }
-import ./helpers { Color, event, hold, interval, parse, parse_capitals, span }
+import ./helpers { Color, event, failure, hold, interval, parse, span }
 
 const drawing = """
   5     | 0   20 ~ 100
@@ -49,12 +49,7 @@ test "results are drawn beneath, with what differs and what can't be drawn" {
 
     """
   expect diagram.compare(actual) == picture
-  expect ({
-    diagram.check(actual)
-    ""
-  } catch mismatch {
-    mismatch.picture
-  }) == picture
+  expect diagram.check(actual) fails mismatch and mismatch.picture == picture
 }
 
 test "a lane that's left out is missing, unless it's an input" {
@@ -137,9 +132,8 @@ test "a check passes only for the same picture, and points at any other" {
 }
 
 test "intervals of one value that swap their ends differ with no carets" {
-  diagram = parse_capitals<Int>("1 | 0\nx | [a--)--\n  | --[a--)")
   swapped = Lane<Int, Text> { name: "x", intervals: [span("A", "0", "6"), span("A", "2", "4")] }
-  expect diagram.check([swapped]) fails Mismatch { picture } and picture == """
+  expect failure("1 | 0\nx | [a--)--\n  | --[a--)", [swapped]) == """
     1 | 0
     # expected
     x | [a--)--

@@ -60,11 +60,5 @@ test "an interval that's too short for its letter has it in the margin" {
 
 test "nothing is drawn if any time has no column" {
   lanes = [Lane { name: "x", events: [event(4, :amber), event(3, :blue), event(99, :blue)] }]
-  diagram = parse<Int>("| 0 4")
-  _ = diagram.draw(lanes) catch error {
-    expect error.times() == [3, 99]
-    return
-  }
-
-  expect false
+  expect parse<Int>("| 0 4").draw(lanes) fails error and error.times() == [3, 99]
 }

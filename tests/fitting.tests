@@ -1,20 +1,6 @@
 import time { Date, TimeOfDay }
 import timeline { DrawProblem, Event, FitError, Hold, Interval, Lane, Time }
-import ./helpers { at, capitals, parse_capitals, point, span }
-
-fn fit<T: Time>(lanes: [Lane<T, Text>], step: Str = "") -> Text {
-  timeline.fit(lanes, capitals(), step)
-}
-
-fn refusal<T: Time>(lanes: [Lane<T, Text>], step: Str = "") -> FitError<T> {
-  text = fit(lanes, step) catch FitError(error) { return error }
-  panic("it was fitted as {text}")
-}
-
-// A lane with A at each of these times.
-fn points<T: Time>(labels: Str) -> Lane<T, Text> {
-  Lane { name: "x", events: labels.words().map(label => point<T>("A", label)) }
-}
+import ./helpers { a_at, at, fit, fit_error, parse_capitals, point, points, span }
 
 fn step_for<T: Time>(lane: Lane<T, Text>, step: Str = "") -> Text { fit([lane], step).cut(' ').0 }
 
@@ -109,16 +95,16 @@ test "data that has no time can't be fitted" {
   always = Interval<Int, Text> { start: :unbounded, end: :unbounded, value: "A" }
   lanes: List<Lane<Int, Text>> =
     each([], [Lane { name: "x" }], [Lane { name: "x", intervals: [always] }])
-  expect refusal(lanes) == FitError<Int> { problem: :no_time, obstacles: [] }
+  expect fit_error(lanes) == FitError<Int> { problem: :no_time, obstacles: [] }
 }
 
 test "every other obstacle is named, as it is in drawing" {
   x = Lane<Int, Text> { name: "x", events: [point("Z", "3")], intervals: [span("A", "5", "5")] }
-  expect "{refusal([x])}" == """
+  expect "{fit_error([x])}" == """
     x: can't draw A over [5, 5): it doesn't end after it starts
     x: can't draw Z at 3: its value has no letter in the legend
     """
-  expect "{refusal<Int>([Lane { name: "x" }, Lane { name: "x" }, Lane { name: "a|b" }])}" == """
+  expect "{fit_error<Int>([Lane { name: "x" }, Lane { name: "x" }, Lane { name: "a|b" }])}" == """
     can't fit a ruler: the data has no time at all
     x: can't draw the lane: an earlier lane has the same name
     a|b: can't draw the lane: its name wouldn't read back from a margin
@@ -127,12 +113,12 @@ test "every other obstacle is named, as it is in drawing" {
 
 test "a moment that's beyond the years that can be written is named, if it needs a label" {
   last = at<Moment>("9999-12-31T23:00")
-  var lane = Lane { name: "x", events: [last, last + 1h].map(at => Event { at, value: "A" }) }
+  var lane = a_at([last, last + 1h])
   expect fit([lane]) == "1h | 9999-12-31T23:00\nx  | aa--------------\n"
 
   first = at<Moment>("0000-01-01") - 1h
   for at in [last + 100h, first, last + 101h] { lane.events.push(Event { at, value: "Z" }) }
-  error = refusal([lane])
+  error = fit_error([lane])
   expect error.times() == [first, last + 100h, last + 101h] and error.obstacles.size == 3
   expect "{error}".starts_with("can't fit a ruler: no label would read back as 1970-01-01 + -")
 }
@@ -140,8 +126,7 @@ test "a moment that's beyond the years that can be written is named, if it needs
 test "times are named in order, whether they lack a label or a column" {
   first = at<Moment>("9999-12-31T23:00")
   (second, third) = (first + 100h, first + 100h + 30m)
-  lane = Lane { name: "x", events: [first, second, third].map(at => Event { at, value: "A" }) }
-  error = refusal([lane], "1h")
+  error = fit_error([a_at([first, second, third])], "1h")
   expect error.problem == :bad_labels([second])
   expect error.obstacles.map(each => each.problem) == [:between_columns(third, second, second + 1h)]
   expect error.times() == [second, third]
@@ -166,7 +151,7 @@ test "a step that I give is drawn short" {
 }
 
 test "times that aren't whole steps from the earliest are named" {
-  error = refusal(meetings(), "1h")
+  error = fit_error(meetings(), "1h")
   expect error.times() == [at<TimeOfDay>("09:30"), at("10:30")]
   expect "{error}" == """
     req: can't draw B at 09:30: 09:30 falls between the columns at 09:00 and 10:00
@@ -177,9 +162,9 @@ test "times that aren't whole steps from the earliest are named" {
 }
 
 test "such a time falls between columns however far away it is, unless its type ends first" {
-  expect refusal([points<Int>("0 1000001")], "2").obstacles.map(each => each.problem)
+  expect fit_error([points<Int>("0 1000001")], "2").obstacles.map(each => each.problem)
     == [:between_columns(1_000_001, 1_000_000, 1_000_002)]
-  expect refusal([points<TimeOfDay>("09:00 23:30")], "1h").obstacles.map(each => each.problem)
+  expect fit_error([points<TimeOfDay>("09:00 23:30")], "1h").obstacles.map(each => each.problem)
     == [:off_ruler(at("23:30"))]
 }
 
@@ -188,21 +173,21 @@ test "an item that starts and ends at such a time has it named once, where `draw
     Lane<Int, Text> { name: "x", events: [point("A", "0")], intervals: [span("A", "1", "1")] },
   ]
   between = DrawProblem<Int>.between_columns(1, 0, 2)
-  expect refusal(lanes, "2").obstacles.map(each => each.problem) == [between, :no_length]
+  expect fit_error(lanes, "2").obstacles.map(each => each.problem) == [between, :no_length]
   expect parse_capitals<Int>("2 | 0 4").draw(lanes) fails error
     and error.obstacles.map(each => each.problem) == [between, between, :no_length]
 }
 
 test "a step that a margin would refuse is refused" {
   step = each("0", "soon", "-10m", "10", "1us", "\t10m", "\t", "10m\n", "10m |", "10m # minutes")
-  expect refusal(meetings(), step)
+  expect fit_error(meetings(), step)
     == FitError<TimeOfDay> { problem: :bad_step(step), obstacles: [] }
 }
 
 test "a step that's refused doesn't hide the other obstacles" {
-  expect "{refusal<Int>([Lane { name: "x", events: [point("Z", "3")] }], "soon")}" == """
+  expect "{fit_error<Int>([Lane { name: "x", events: [point("Z", "3")] }], "soon")}" == """
     can't fit a ruler: can't read `soon` as an exact step that's more than zero
     x: can't draw Z at 3: its value has no letter in the legend
     """
-  expect refusal<Int>([], "5").problem == :no_time
+  expect fit_error<Int>([], "5").problem == :no_time
 }

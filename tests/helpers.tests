@@ -1,4 +1,4 @@
-import timeline { Bound, Diagram, Event, Hold, Interval, Legend, Time }
+import timeline { Bound, Diagram, Event, FitError, Hold, Interval, Lane, Legend, Mismatch, Time }
 
 pub type Color = amber | blue | crimson
 
@@ -45,4 +45,37 @@ pub fn point<T: Time>(value: Str, label: Str) -> Event<T, Text> {
 
 pub fn span<T: Time>(value: Str, start: Str, end: Str) -> Interval<T, Text> {
   Interval { start: :closed(at<T>(start)), end: :open(at<T>(end)), value }
+}
+
+// The lane `x`, with A at each of these times.
+pub fn a_at<T: Time>(times: [T]) -> Lane<T, Text> {
+  Lane { name: "x", events: times.map(at => Event { at, value: "A" }) }
+}
+
+// The same, for labels that have spaces between them.
+pub fn points<T: Time>(labels: Str) -> Lane<T, Text> {
+  a_at(labels.words().map(label => at<T>(label)))
+}
+
+// The lanes' items are in order of time, and have to read back.
+pub fn fit<T: Time>(lanes: [Lane<T, Text>], step: Str = "") -> Text {
+  text = timeline.fit(lanes, capitals(), step)
+  expect parse_capitals<T>(text).lanes == lanes
+  text
+}
+
+pub fn fit_error<T: Time>(lanes: [Lane<T, Text>], step: Str = "") -> FitError<T> {
+  text = timeline.fit(lanes, capitals(), step) catch FitError(error) { return error }
+  panic("it was fitted as {text}")
+}
+
+// The picture that a check fails with, which has to be the one from `compare`.
+pub fn failure<T: Time>(text: Str, actual: [Lane<T, Text>], inputs: [Str] = []) -> Text {
+  diagram = parse_capitals<T>(text)
+  diagram.check(actual, inputs) catch Mismatch { picture } {
+    expect diagram.compare(actual, inputs) == picture
+    return picture
+  }
+
+  "passed"
 }

@@ -1,14 +1,7 @@
 // A comparison isn't refitted if its picture would have more than 10,000,000 cells.
-import timeline { Event, Hold, Interval, Lane, Mismatch, Time }
-import ./helpers { Color, capitals, event, parse, parse_capitals }
+import timeline { Event, Hold, Interval, Lane }
+import ./helpers { Color, a_at, capitals, event, failure, parse, parse_capitals }
 import ./sketches { Sketches, lane_at }
-
-// The picture that a check fails with.
-fn failure<T: Time>(text: Str, actual: [Lane<T, Text>], inputs: [Str] = []) -> Text {
-  diagram = parse_capitals<T>(text)
-  diagram.check(actual, inputs) catch Mismatch { picture } { return picture }
-  "passed"
-}
 
 test "20,000 held values that never end are listed under my ruler" {
   holds = List.filled_by(20_000, at => Hold<Duration, Text> {
@@ -25,9 +18,7 @@ test "20,000 held values that never end are listed under my ruler" {
 }
 
 // The lane `x` has A at each time from 0 to 4999, which takes 5,000 columns.
-fn busy() -> Lane<Int, Text> {
-  Lane { name: "x", events: List.filled_by(5000, at => Event { at, value: "A" }) }
-}
+fn busy() -> Lane<Int, Text> { a_at(List.filled_by(5000, at => at)) }
 
 fn empty_lanes(count: Size) -> List<Lane<Int, Text>> {
   List.filled_by(count, at => Lane<Int, Text> { name: "{at}" })

@@ -1,12 +1,7 @@
 // Rulers of Moments that run past midnight on clock times alone.
 import time { TimeOfDay }
-import timeline { Event, FitError, Lane, Mismatch, ParseError, Time }
-import ./helpers { at, capitals, parse_capitals, point, span }
-
-// A lane with A at each of these times.
-fn job(labels: Str) -> Lane<Moment, Text> {
-  Lane { name: "job", events: labels.words().map(label => point<Moment>("A", label)) }
-}
+import timeline { Event, Lane, ParseError, Time }
+import ./helpers { at, failure, fit, fit_error, parse_capitals, point, points, span }
 
 fn night_shift(end: Str) -> Lane<Moment, Text> {
   Lane { name: "ann", intervals: [span("A", "2027-03-01T22:00", end)] }
@@ -23,21 +18,18 @@ test "a clock time that's earlier in the day than the label before is on the nex
 test "so is the same clock time, after a break too, and at the end of a year" {
   expect parse_capitals<Moment>("""
     15m | 2027-12-31T22:00 ~ 06:00 ~ 06:00
-    job | a----------------~~a-----~~a----
+    x   | a----------------~~a-----~~a----
     """).lanes
-    == [job("2027-12-31T22:00 2028-01-01T06:00 2028-01-02T06:00")]
+    == [points<Moment>("2027-12-31T22:00 2028-01-01T06:00 2028-01-02T06:00")]
 }
 
 test "two labels on either side of midnight show the step" {
   expect parse_capitals<Moment>("""
         | 2027-03-01T23:50    00:10
-    job | ----------a---------b----
+    x   | ----------a---------b----
     """).lanes
     == [
-      Lane {
-        name: "job",
-        events: [point("A", "2027-03-02T00:00"), point("B", "2027-03-02T00:10")],
-      },
+      Lane { name: "x", events: [point("A", "2027-03-02T00:00"), point("B", "2027-03-02T00:10")] },
     ]
 }
 
@@ -90,10 +82,6 @@ test "a clock time can pass the year 9999, but not the last Moment" {
   expect Moment.read_label("00:00", last - 1us) is none
 }
 
-fn fit(lanes: [Lane<Moment, Text>], step: Str = "") -> Text {
-  timeline.fit(lanes, capitals(), step)
-}
-
 test "a fitted ruler doesn't repeat the date just because midnight has passed" {
   bob = Lane<Moment, Text> {
     name: "bob",
@@ -112,39 +100,40 @@ test "a fitted ruler doesn't repeat the date just because midnight has passed" {
 }
 
 test "it has the date after a break if that has changed, and at midnight" {
-  expect fit([job("2027-03-01T23:45 2027-03-02T00:04 2027-03-02T23:00 2027-03-03T01:00")]) == """
-    1m  | 2027-03-01T23:45   00:04 ~ 23:00 ~ 2027-03-03T01:00
-    job | a------------------a-----~~a-----~~a---------------
+  expect fit([
+    points<Moment>("2027-03-01T23:45 2027-03-02T00:04 2027-03-02T23:00 2027-03-03T01:00"),
+  ]) == """
+    1m | 2027-03-01T23:45   00:04 ~ 23:00 ~ 2027-03-03T01:00
+    x  | a------------------a-----~~a-----~~a---------------
 
     """
-  expect fit([job("2027-03-01T23:40 2027-03-02T00:00 2027-03-02T00:01")]) == """
-    1m  | 2027-03-01T23:40    2027-03-02
-    job | a-------------------aa--------
+  expect fit([points<Moment>("2027-03-01T23:40 2027-03-02T00:00 2027-03-02T00:01")]) == """
+    1m | 2027-03-01T23:40    2027-03-02
+    x  | a-------------------aa--------
 
     """
 }
 
 test "a clock time will do for a whole day after the label before, and no longer" {
-  expect fit([job("2027-03-01T09:00 2027-03-02T09:00")], "1h").lines()[0]
-    == "1h  | 2027-03-01T09:00        09:00"
-  expect fit([job("2027-03-01T09:00 2027-03-02T10:00")], "1h").lines()[0]
-    == "1h  | 2027-03-01T09:00         2027-03-02T10:00"
+  expect fit([points<Moment>("2027-03-01T09:00 2027-03-02T09:00")], "1h").lines()[0]
+    == "1h | 2027-03-01T09:00        09:00"
+  expect fit([points<Moment>("2027-03-01T09:00 2027-03-02T10:00")], "1h").lines()[0]
+    == "1h | 2027-03-01T09:00         2027-03-02T10:00"
 }
 
 test "a fitted ruler can pass the year 9999, until a label needs its date" {
   start = at<Moment>("9999-12-31T23:45")
-  var lane = job("9999-12-31T23:45")
+  var lane = points<Moment>("9999-12-31T23:45")
   for later in [19m, 1h] { lane.events.push(Event { at: start + later, value: "A" }) }
-  expect fit([lane]).lines()[0] == "1m  | 9999-12-31T23:45   00:04 ~ 00:45"
+  expect fit([lane]).lines()[0] == "1m | 9999-12-31T23:45   00:04 ~ 00:45"
 
   lane.events.push(Event { at: start + 25h, value: "A" })
-  expect (fit([lane]) catch FitError(error) { "{error.times()}" }) == "{[start + 25h].list()}"
+  expect fit_error([lane]).times() == [start + 25h]
 }
 
 test "a refitted ruler has clock times too, and the lines around it keep their dates" {
-  diagram = parse_capitals<Moment>("1h  | 2027-03-01T22:00\nann | [a------)")
-  diagram.check([night_shift("2027-03-02T06:30")]) catch Mismatch { picture } {
-    expect picture == """
+  expect failure("1h  | 2027-03-01T22:00\nann | [a------)", [night_shift("2027-03-02T06:30")])
+    == """
       # refitted, since the diagram has no column for 2027-03-02T06:30
       30m | 2027-03-01T22:00 06:30
       # expected
@@ -156,8 +145,4 @@ test "a refitted ruler has clock times too, and the lines around it keep their d
       # ann: unexpected A over [2027-03-01T22:00, 2027-03-02T06:30)
 
       """
-    return
-  }
-
-  expect false
 }

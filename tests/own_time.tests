@@ -1,5 +1,5 @@
-import timeline { Event, FitError, Lane, Legend, ParseError, ParseProblem, Time }
-import ./helpers { capitals, parse_capitals, point }
+import timeline { Event, Lane, Legend, ParseError, ParseProblem, Time }
+import ./helpers { a_at, failure, fit, fit_error, parse_capitals, points }
 import ./plans { label }
 
 // A position in music of four beats to the bar, written as 2.3. Both count from 1.
@@ -36,25 +36,16 @@ test "a ruler can be labeled in the caller's own type" {
     events: [Event<Beat, Text> { at: Beat { bar: 2, beat: 2 }, value: "hit" }],
   }
 
-  expect (diagram.draw([offbeat]) catch error { "{error}" }).contains(
-    "2.2 falls between the columns at 2.1 and 2.3"
-  )
+  expect diagram.draw([offbeat]) fails error
+    and "{error}".contains("2.2 falls between the columns at 2.1 and 2.3")
   expect diagram.compare([offbeat])
     .starts_with("# refitted, since the diagram has no column for 2.2\n1    | 1.1  2.2  3.3\n")
 }
 
-fn hits<T: Time>(times: [T]) -> List<Lane<T, Text>> {
-  [Lane { name: "x", events: times.map(at => Event { at, value: "hit" }) }]
-}
-
-fn fit<T: Time>(times: [T], step: Str = "") -> Text {
-  timeline.fit(hits(times), Legend([('x', "hit")]), step)
-}
-
 test "a type whose steps are numbers is fitted with nothing added" {
   beats = [(1, 1), (2, 2), (26, 1)].map(((bar, beat)) => Beat { bar, beat })
-  expect fit(beats) == "5 | 1.1 ~ 26.1\nx | xx--~~x---\n"
-  expect "{fit(beats + [Beat { bar: 0, beat: 1 }]) catch error { "{error}" }}"
+  expect fit([a_at(beats)]) == "5 | 1.1 ~ 26.1\nx | aa--~~a---\n"
+  expect "{fit_error([a_at(beats + [Beat { bar: 0, beat: 1 }])])}"
     == "can't fit a ruler: no label would read back as 0.1"
 }
 
@@ -70,8 +61,8 @@ Picos is Time {
 }
 
 test "so is one whose steps are lengths, if a round one fits" {
-  expect fit([0, 10_000_000_000].map(count => Picos { count })) == "10us | 0\nx    | xx\n"
-  expect fit([0, 7].map(count => Picos { count })) fails FitError { problem: none, .. }
+  expect fit([points<Picos>("0 10000000000")]) == "10us | 0\nx    | aa\n"
+  expect fit_error([points<Picos>("0 7")]).problem is none
 }
 
 // Its steps are such as 2f, and a label is the frame's number and then a mark.
@@ -90,14 +81,14 @@ Frame is Time {
 }
 
 test "any other type needs to be given a step" {
-  frames = [96, 108, 118].map(number => Frame { number })
-  expect fit(frames) fails FitError { problem: :no_round_step, .. }
-  expect fit(frames, "2f") == "2f | 96f   108′ 118′\nx  | x-----x----x---\n"
+  frames = [points<Frame>("96 108 118")]
+  expect fit_error(frames).problem == :no_round_step
+  expect fit(frames, "2f") == "2f | 96f   108′ 118′\nx  | a-----a----a---\n"
 }
 
 test "a label is named if a ruler wouldn't take it as one word, with a column for each character" {
   frame = Frame { number: each(2..marks.size) * 100 }
-  expect (fit([frame], "1f") catch FitError(error) { "{error.times()}" }) == "{[frame].list()}"
+  expect fit_error([a_at([frame])], "1f").times() == [frame]
 }
 
 // It has round steps and short labels of its own.
@@ -114,8 +105,7 @@ Bar is Time {
 }
 
 test "a type can list its own round steps, and write its own labels" {
-  expect fit([1, 9, 33].map(number => Bar { number }))
-    == "4 bars | 1 9     33\nx      | x-x-----x-\n"
+  expect fit([points<Bar>("1 9 33")]) == "4 bars | 1 9     33\nx      | a-a-----a-\n"
 }
 
 // Its labels count on from the one before.
@@ -138,7 +128,7 @@ Lap is Time {
 }
 
 test "its own labels are given the one before, with or without a break" {
-  expect fit([7, 10, 50].map(number => Lap { number })) == "1 | 7  +3 ~ +40\nx | x--x--~~x--\n"
+  expect fit([points<Lap>("7 10 50")]) == "1 | 7  +3 ~ +40\nx | a--a--~~a--\n"
 }
 
 // Its labels only count on from the one before if there's no break between them.
@@ -159,8 +149,7 @@ Mile is Time {
 }
 
 test "a type can write a shorter label where no break comes before it" {
-  lane = Lane { name: "x", events: ["7", "10", "50"].map(label => point<Mile>("A", label)) }
-  expect timeline.fit([lane], capitals()) == """
+  expect fit([points<Mile>("7 10 50")]) == """
     1 | 7  +3 ~ 50
     x | a--a--~~a-
 
@@ -199,20 +188,15 @@ test "a type can refuse a label that's one space after another, and fitting then
     problem: :bad_label("2"),
   }
 
-  lane = Lane { name: "x", events: ["0", "2", "3"].map(label => point<Page>("A", label)) }
-  expect timeline.fit([lane], capitals()) == """
+  expect fit([points<Page>("0 2 3")]) == """
     1 | 0  3
     x | a-aa
 
     """
 }
 
-fn comparison<T: Time>(text: Str, at: T) -> Text {
-  timeline.parse<T, Text>(text, Legend([('x', "hit")])).compare(hits([at]))
-}
-
 test "a comparison is only refitted if a round step fits" {
-  expect comparison("1us | 0\nx   | x", Picos { count: 2_000_000_000 }).starts_with("# refitted")
-  expect comparison("1us | 0\nx   | x", Picos { count: 7 }).ends_with("7 is off the ruler\n")
-  expect comparison("1f | 0f\nx  | x", Frame { number: 7 }).ends_with("7f is off the ruler\n")
+  expect failure("1us | 0\nx   | a", [points<Picos>("2000000000")]).starts_with("# refitted")
+  expect failure("1us | 0\nx   | a", [points<Picos>("7")]).ends_with("7 is off the ruler\n")
+  expect failure("1f | 0f\nx  | a", [points<Frame>("7")]).ends_with("7f is off the ruler\n")
 }

@@ -1,17 +1,6 @@
 import time { TimeOfDay }
-import timeline { DrawError, Event, Lane, Legend, Mismatch, Time }
-import ./helpers { at, parse_capitals, point, span }
-
-// The picture that a check fails with, which has to be the one from `compare`.
-fn failure<T: Time>(text: Str, actual: [Lane<T, Text>], inputs: [Str] = []) -> Text {
-  diagram = parse_capitals<T>(text)
-  diagram.check(actual, inputs) catch Mismatch { picture } {
-    expect diagram.compare(actual, inputs) == picture
-    return picture
-  }
-
-  "passed"
-}
+import timeline { Event, Lane, Legend, Time }
+import ./helpers { at, failure, parse_capitals, point, span }
 
 const morning = """
   15m  | 09:00   11:00
@@ -38,12 +27,9 @@ test "a meeting that's five minutes late stays in the picture" {
 }
 
 test "drawing under my own ruler still refuses it" {
-  _ = parse_capitals<TimeOfDay>(morning).draw(room("09:35", "10:35")) catch DrawError(error) {
-    expect error.times() == [at<TimeOfDay>("09:35"), at("10:35")]
-    return
-  }
-
-  expect false
+  diagram = parse_capitals<TimeOfDay>(morning)
+  expect diagram.draw(room("09:35", "10:35")) fails error
+    and error.times() == [at<TimeOfDay>("09:35"), at("10:35")]
 }
 
 test "so does one that ends a millisecond late, or past the end of the ruler" {

@@ -1,7 +1,7 @@
 // A date, one space and a clock time look like one Moment, so they can't be two labels.
 import time { Date }
 import timeline { Lane, Time }
-import ./helpers { at, capitals, parse_capitals, point, refusal }
+import ./helpers { at, fit, parse_capitals, point, refusal }
 
 fn advice(column: Int, joined: Str) -> Text {
   "line 1, column {column}: join this time to the date before it with a `T`, as in `{joined}`"
@@ -52,19 +52,13 @@ fn x(later: [Str]) -> Lane<Moment, Text> {
   Lane { name: "x", events: events + later.map(label => point<Moment>("A", label)) }
 }
 
-fn fit(lane: Lane<Moment, Text>) -> Text {
-  text = timeline.fit([lane], capitals())
-  expect parse_capitals<Moment>(text).lanes == [lane]
-  text
-}
-
 test "a fitted ruler leaves such a time without a label" {
-  expect fit(x(["2027-03-01T12:00"])) == """
+  expect fit([x(["2027-03-01T12:00"])]) == """
     1h | 2027-03-01  12:00
     x  | a----------ba----
 
     """
-  expect fit(x([])) == """
+  expect fit([x([])]) == """
     1h | 2027-03-01
     x  | a----------b
 
@@ -72,7 +66,7 @@ test "a fitted ruler leaves such a time without a label" {
 }
 
 test "it keeps its column if a break comes next" {
-  expect fit(x(["2027-03-05"])) == """
+  expect fit([x(["2027-03-05"])]) == """
     1h | 2027-03-01  ~ 2027-03-05
     x  | a----------b~~a---------
 
