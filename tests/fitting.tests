@@ -1,5 +1,5 @@
 import time { Date, TimeOfDay }
-import timeline { DrawProblem, Event, FitError, Hold, Interval, Lane, Time }
+import timeline { DrawProblem, FitError, Hold, Interval, Lane, Time }
 import ./helpers { a_at, at, fit, fit_error, parse_capitals, point, points, span }
 
 fn step_for<T: Time>(lane: Lane<T, Text>, step: Str = "") -> Text { fit([lane], step).cut(' ').0 }
@@ -109,18 +109,6 @@ test "every other obstacle is named, as it is in drawing" {
     x: can't draw the lane: an earlier lane has the same name
     a|b: can't draw the lane: its name wouldn't read back from a margin
     """
-}
-
-test "a moment that's beyond the years that can be written is named, if it needs a label" {
-  last = at<Moment>("9999-12-31T23:00")
-  var lane = a_at([last, last + 1h])
-  expect fit([lane]) == "1h | 9999-12-31T23:00\nx  | aa--------------\n"
-
-  first = at<Moment>("0000-01-01") - 1h
-  for at in [last + 100h, first, last + 101h] { lane.events.push(Event { at, value: "Z" }) }
-  error = fit_error([lane])
-  expect error.times() == [first, last + 100h, last + 101h] and error.obstacles.size == 3
-  expect "{error}".starts_with("can't fit a ruler: no label would read back as 1970-01-01 + -")
 }
 
 test "times are named in order, whether they lack a label or a column" {

@@ -200,3 +200,20 @@ test "a comparison is only refitted if a round step fits" {
   expect failure("1us | 0\nx   | a", [points<Picos>("7")]).ends_with("7 is off the ruler\n")
   expect failure("1f | 0f\nx  | a", [points<Frame>("7")]).ends_with("7f is off the ruler\n")
 }
+
+// It borrows Int's way of reading.
+data Cycle { count: Int }
+
+Cycle is Time {
+  fn to_ticks(self) -> Int { @count }
+  fn from_ticks(ticks: Int) -> Cycle? { Cycle { count: ticks } }
+  fn read_step(step: Str) -> Int? { Int.read_step(step) }
+  fn label(self) -> Text { "{@count}" }
+  fn read_label(label: Str, _previous: Cycle?) -> Cycle? {
+    Cycle { count: try Int.read_label(label, none) }
+  }
+}
+
+test "a label of the caller's own type can begin with a zero" {
+  expect timeline.parse<Cycle, Int>("1 | 05", Legend([])).time_at(0) == Cycle { count: 5 }
+}

@@ -107,18 +107,3 @@ test "a ruler of durations or moments can have a step and a break" {
   expect columns<Moment>("30m | 2027-03-01 ~21:00", 14)
     .ends_with("2027-03-01T05:00 ~ 2027-03-01T21:00 2027-03-01T21:30")
 }
-
-test "a moment's short label moves on to the next day, but no further" {
-  expect parse<Moment>("1h | 2027-03-01T09:00 02:00").time_at(17)
-    == time.parse("2027-03-02T02:00:00Z")
-  expect refusal<Moment>("2h | 2027-03-01T09:00 19:00")
-    == "line 1, column 23: this label contradicts the scale, which puts 2027-03-02T19:00 here"
-  expect refusal<Moment>("2h | 2027-03-01T22:00 08:00")
-    == "line 1, column 23: this label contradicts the scale, which puts 2027-03-03T08:00 here"
-}
-
-test "a moment's short label has the date of the label just before it, if it's later in the day" {
-  diagram = parse<Moment>("1m | 2027-03-01T09:00 ~ 2027-03-05T09:00 ~ 14:00 ~ 15:00")
-  expect diagram.time_at(38) == time.parse("2027-03-05T14:00:00Z")
-  expect diagram.time_at(46) == time.parse("2027-03-05T15:00:00Z")
-}

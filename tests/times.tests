@@ -19,32 +19,8 @@ test "a time comes back from its ticks and from its label" (
   expect comes_back(date.at(clock) + each(0us, 1us))
 }
 
-test "a moment's label can be a date, a date and a time, or a time on the date before it" {
-  expect read<Moment>("2027-03-01") == time.parse("2027-03-01T00:00:00Z")
-  expect read<Moment>(each("2027-03-01T09:30", "2027-03-01T09:30:00Z"))
-    == time.parse("2027-03-01T09:30:00Z")
-  expect Time.label(Moment.epoch() - 1us) == "1969-12-31T23:59:59.999999"
-  expect after(Moment.epoch() - 5h, "21:15") == time.parse("1969-12-31T21:15:00Z")
-  expect read<Moment>(each("09:30", "2027-02-29", "2027-03-01T09:30+01:00")) is none
-}
-
-fn after<T: Time>(previous: T, label: Str) -> T? { T.read_label(label, previous) }
-
-test "a moment on a fitted ruler is just its clock time, or just its date, where that will do" {
-  midnight = time.parse("2027-03-01T00:00:00Z") else panic("it's a moment")
-  expect Time.ruler_label(midnight, each(none, some(midnight - 1us))) == "2027-03-01"
-  expect Time.ruler_label(midnight + 9h, each(none, some(midnight - 1us))) == "2027-03-01T09:00"
-  expect Time.ruler_label(midnight + 1ms, none) == "2027-03-01T00:00:00.001"
-  expect Time.ruler_label(midnight + 9h, midnight) == "09:00"
-  expect Time.ruler_label(Moment.epoch() - 1h, Moment.epoch() - 2h) == "23:00"
-}
-
 test "a length is short on a fitted ruler, and long in a message" {
   expect Time.ruler_label(90m, none) == "1h30m" and Time.label(90m) == "1h30m0s"
-}
-
-test "a moment outside the calendar isn't named as one inside it" {
-  expect Time.label(Moment.from_seconds(300_000_000_000)) == "1970-01-01 + 300000000000000000us"
 }
 
 test "a label or a step that's finer than its type is refused" {

@@ -1,8 +1,7 @@
 // An Int label can't have a leading zero. Steps, and the labels of other types, can.
 import time { TimeOfDay }
-import timeline { Legend, ParseError, Time }
+import timeline { Legend, ParseError }
 import ./helpers { parse, refusal }
-import ./plans { label }
 
 test "a digit for each column isn't read as one label" {
   expect refusal<Int>("1 | 0123456789\nx | --a----b--")
@@ -20,23 +19,6 @@ test "a step, or a label of another type, can begin with a zero" {
   expect parse<Int>("05 | 0\nx  | --").time_at(1) == 5
   expect timeline.parse<TimeOfDay, Int>("10m | 09:00 10:00", Legend([])) succeeds
   expect timeline.parse<Duration, Int>("1m | 05m", Legend([])).time_at(0) == 5m
-}
-
-// A caller's own type, which borrows Int's way of reading.
-data Cycle { count: Int }
-
-Cycle is Time {
-  fn to_ticks(self) -> Int { @count }
-  fn from_ticks(ticks: Int) -> Cycle? { Cycle { count: ticks } }
-  fn read_step(step: Str) -> Int? { Int.read_step(step) }
-  fn label(self) -> Text { "{@count}" }
-  fn read_label(label: Str, _previous: Cycle?) -> Cycle? {
-    Cycle { count: try Int.read_label(label, none) }
-  }
-}
-
-test "a label of the caller's own type can begin with a zero" {
-  expect timeline.parse<Cycle, Int>("1 | 05", Legend([])).time_at(0) == Cycle { count: 5 }
 }
 
 test "the zero isn't blamed for a label that's wrong in another way" {
