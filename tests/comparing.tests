@@ -1,6 +1,6 @@
 import sim
 import tasks
-import timeline { Lane, Legend, Mismatch, ParseError }
+import timeline { Lane, Legend, Mismatch }
 import ./helpers { Color, event, failure, hold, interval, parse, span }
 
 const drawing = """
@@ -98,13 +98,6 @@ test "two letters with one value are the same, and a value that equals nothing n
   expect diagram.check(diagram.lanes) succeeds
   expect timeline.parse<Int, F64>("1 | 0\nx | n", Legend([('n', 0.0 / 0.0)]))
     .check([]) fails Mismatch { .. }
-}
-
-test "a name that couldn't be drawn again is refused when it's read" {
-  expect parse<Int>("1         | 0\nx [a] [b] | a") fails ParseError {
-    problem: :misplaced('['),
-    ..,
-  }
 }
 
 const rows = [

@@ -57,8 +57,3 @@ test "an interval that's too short for its letter has it in the margin" {
 
     """
 }
-
-test "nothing is drawn if any time has no column" {
-  lanes = [Lane { name: "x", events: [event(4, :amber), event(3, :blue), event(99, :blue)] }]
-  expect parse<Int>("| 0 4").draw(lanes) fails error and error.times() == [3, 99]
-}

@@ -1,5 +1,5 @@
-import timeline { Lane, ParseError }
-import ./helpers { event, hold, interval, parse, refusal }
+import timeline { ParseError }
+import ./helpers { hold, parse, refusal }
 
 test "a value is held until the next letter or gap, or for good" {
   expect parse<Int>("""
@@ -24,17 +24,6 @@ test "a value can be held across a break, but can't change in one" {
     problem: :no_time,
     ..,
   }
-}
-
-test "one lane can have all three kinds of item" {
-  expect parse<Int>("1 | 0\nx | a[b)\n  = -c>").lanes == [
-    Lane {
-      name: "x",
-      events: [event(0, :amber)],
-      intervals: [interval(:closed(1), :open(3), :blue)],
-      holds: [hold(1, none, :crimson)],
-    },
-  ]
 }
 
 test "a held value has to say how it starts and ends" {

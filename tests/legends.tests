@@ -3,6 +3,13 @@ import timeline { Event, Hold, Interval, Lane, Legend }
 import unicode
 import ./helpers { chars_where }
 
+test "a legend's letters are distinct, and can't be mistaken for the notation" {
+  expect Legend<Int>.new([('a', 1), ('a', 2)]) fails :repeated_letter('a')
+  expect Legend<Int>.new([(each('-', '[', '#', ' ', '\u{a0}', '\t', '会'), 1)]) fails :not_a_letter(
+    _
+  )
+}
+
 test "symbols are read and drawn as letters" {
   text = "1 | 0\nx | ●-[█-)\n"
   diagram = timeline.parse<Int, Text>(text, Legend([('●', "on"), ('█', "busy")]))

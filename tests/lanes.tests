@@ -1,7 +1,44 @@
-// `lane(name)` returns the lane with exactly that name, or fails.
-import timeline { Lane, NoSuchLane }
+// Which rows make up a lane, and how a lane is named and found.
+import timeline { Lane, NoSuchLane, ParseError }
 import unicode
-import ./helpers { event, parse }
+import ./helpers { event, hold, interval, parse }
+
+test "a row with no name continues its lane, and ties keep the order of their rows" {
+  diagram = parse<Int>("""
+    1 | 0
+    x | --b-a
+      | c-a
+    """)
+  expect diagram.lane("x").events
+    == [event(0, :crimson), event(2, :blue), event(2, :amber), event(4, :amber)]
+}
+
+test "one lane can have all three kinds of item" {
+  expect parse<Int>("1 | 0\nx | a[b)\n  = -c>").lanes == [
+    Lane {
+      name: "x",
+      events: [event(0, :amber)],
+      intervals: [interval(:closed(1), :open(3), :blue)],
+      holds: [hold(1, none, :crimson)],
+    },
+  ]
+}
+
+test "each lane has its own name" {
+  expect parse<Int>("1 | 0\n  | a") fails ParseError { line: 2, problem: :missing_name, .. }
+  expect parse<Int>("1 | 0\nx | a\nx | b") fails ParseError {
+    line: 3,
+    problem: :repeated_name(_),
+    ..,
+  }
+}
+
+test "a name that couldn't be drawn again is refused when it's read" {
+  expect parse<Int>("1         | 0\nx [a] [b] | a") fails ParseError {
+    problem: :misplaced('['),
+    ..,
+  }
+}
 
 test "a lane isn't found by part of its name, or in another case" {
   diagram = parse<Int>("""
