@@ -73,14 +73,14 @@ test "the first difference is the earliest, and a tie goes to the one that's lis
   expect long_diagram("").excerpt([faulty_x(1196)], []).lines()[2] == "# x: missing A at 1196"
 }
 
-test "it can be in any lane, and only that lane is drawn" {
+test "the first difference can be in any lane, and only that lane is drawn" {
   lines = long_diagram("y | a").excerpt([faulty_x(1), Lane { name: "y" }], []).lines()
   expect lines[2] == "# y: missing A at 0"
   expect lines.filter(line => not line.starts_with("#")).map(line => line[..5])
     == ["1 | 0", "y | a", "y | -"]
 }
 
-test "the whole picture's list keeps its order" {
+test "the whole picture lists differences by lane, and not by when they start" {
   expect long_diagram("y | a").compare([faulty_x(1)]).lines().last_items(3)
     == ["# x: missing A at 1196", "# x: unexpected B at 1", "# y: missing A at 0"]
 }

@@ -9,7 +9,8 @@ cd "$scratch"
 
 # Prints README.md's first block of this language.
 first_block() {
-  awk -v fence="\`\`\`$1" '$0 == fence { on = 1; next } on && /^```/ { exit } on' "$package/README.md"
+  awk -v language="$1" '$0 == "```" language { on = 1; next } on && /^```/ { exit } on' \
+    "$package/README.md"
 }
 
 give_up() {

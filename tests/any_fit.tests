@@ -39,7 +39,7 @@ test "a fitted diagram has the best ruler, and reads back" (
   check_fit<Moment>(spread, drawn, none)
 }
 
-test "with my step it reads back, or just the times between columns are named" (
+test "data that's fitted with my step reads back, or just the times between columns are named" (
   spread: Spread,
   drawn: List<List<Sketch>>,
   step: Few,
@@ -59,7 +59,7 @@ test "moments that are hours apart have the best labels, and read back" (
   check_strides(Moment.epoch() + (Int(start) - 100) * 1h, strides, each(15m, 1h, 2h, 4h))
 }
 
-test "so do those that come soon after a label that's just a date" {
+test "moments soon after a label that's just a date have the best labels, and read back" {
   strides = [each(9..14), each(1..14), each(1, 30)].list()
   for step in [15m, 1h, 2h, 4h] {
     check_strides(Moment.epoch(), strides, step)

@@ -27,7 +27,7 @@ test "a `#` that stands alone begins a comment, which may have others" {
   expect diagram.lane("x").events == [event(0, :amber), event(3, :blue)]
 }
 
-test "a `#` that stands alone among marks begins a comment too" {
+test "a `#` that stands alone among marks begins a comment" {
   diagram = parse<Int>("# see #12\n1 | 0  # ms\nx | a  #  b\n#   ^\n#")
   expect diagram.lane("x").events == [event(0, :amber)]
 }
@@ -113,7 +113,7 @@ test "a full-width or no-break space is dropped before a comment, and at the end
   expect parse<Int>(text).lanes == [Lane { name: "x", events: [event(0, :amber), event(3, :blue)] }]
 }
 
-test "it's still refused among marks, and a space with no width doesn't set a `#` apart" {
+test "a full-width space is refused among marks, and one with no width can't set a `#` apart" {
   expect refusal<Int>("1 | 0\nx | a\u{3000}b") == "line 2, column 6: U+3000 isn't one column wide"
   expect stray_hash_in("1 | 0\nx | a--b\u{200b}# note") == (2, 9)
 }

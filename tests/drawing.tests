@@ -19,7 +19,7 @@ test "a tidy diagram is drawn just as it was written" {
   expect redraw(text) == text
 }
 
-test "an untidy one is lined up and filled out" {
+test "an untidy diagram is lined up and filled out" {
   expect redraw("  |0  3  # ruler\nx |[-a)\n  |    b") == "  | 0  3\nx | [a-)b\n"
 }
 

@@ -98,7 +98,7 @@ test "data that has no time can't be fitted" {
   expect fit_error(lanes) == FitError<Int> { problem: :no_time, obstacles: [] }
 }
 
-test "every other obstacle is named, as it is in drawing" {
+test "fitting names an item with no letter or length, and a bad or repeated lane name" {
   x = Lane<Int, Text> { name: "x", events: [point("Z", "3")], intervals: [span("A", "5", "5")] }
   expect "{fit_error([x])}" == """
     x: can't draw A over [5, 5): it doesn't end after it starts
@@ -149,14 +149,14 @@ test "times that aren't whole steps from the earliest are named" {
     """
 }
 
-test "such a time falls between columns however far away it is, unless its type ends first" {
+test "a time that's off my step is between columns however far away, unless its type ends first" {
   expect fit_error([points<Int>("0 1000001")], "2").obstacles.map(each => each.problem)
     == [:between_columns(1_000_001, 1_000_000, 1_000_002)]
   expect fit_error([points<TimeOfDay>("09:00 23:30")], "1h").obstacles.map(each => each.problem)
     == [:off_ruler(at("23:30"))]
 }
 
-test "an item that starts and ends at such a time has it named once, where `draw` names each end" {
+test "an item that starts and ends at one time with no column is named once, but twice by `draw`" {
   lanes = [
     Lane<Int, Text> { name: "x", events: [point("A", "0")], intervals: [span("A", "1", "1")] },
   ]

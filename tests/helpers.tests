@@ -52,7 +52,7 @@ pub fn a_at<T: Time>(times: [T]) -> Lane<T, Text> {
   Lane { name: "x", events: times.map(at => Event { at, value: "A" }) }
 }
 
-// The same, for labels that have spaces between them.
+// The lane `x`, with A at the time of each label. There are spaces between the labels.
 pub fn points<T: Time>(labels: Str) -> Lane<T, Text> {
   a_at(labels.words().map(label => at<T>(label)))
 }

@@ -21,7 +21,7 @@ test "a step, or a label of another type, can begin with a zero" {
   expect timeline.parse<Duration, Int>("1m | 05m", Legend([])).time_at(0) == 5m
 }
 
-test "the zero isn't blamed for a label that's wrong in another way" {
+test "a leading zero isn't blamed for a label that's wrong in another way" {
   label = each("09:30", "0.5", "05m", "0x10", "-+05")
   expect refusal<Int>("1 | {label}") == "line 1, column 5: can't read `{label}` as an exact time"
   expect timeline.parse<Duration, Int>("1m | {each("00", "05")}", Legend([])) fails ParseError {

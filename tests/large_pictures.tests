@@ -28,7 +28,7 @@ test "a picture of 5,000 columns and 2,000 rows is refitted" {
   expect failure("1 | 0\nx | a", [busy()] + empty_lanes(1998)).starts_with("# refitted")
 }
 
-test "with one more row it keeps my ruler, and lists each result that has no column" {
+test "a picture of 5,000 columns and 2,001 rows keeps my ruler, and lists what has no column" {
   lines = failure("1 | 0\nx | a", [busy()] + empty_lanes(1999)).lines()
   expect lines[0] == "1    | 0"
   notes = lines.filter(line => line.starts_with("# x"))
@@ -89,7 +89,7 @@ test "however a result runs away, its report only grows in proportion" {
   expect size < 20_000 * 200
 }
 
-test "so does the report on a wide result, if it's my diagram that's deep" {
+test "the report on a wide result under a deep diagram only grows in proportion" {
   size = failure("1 | 0\nx | a\n" + "  | a\n".repeat(20_000), [busy()]).size
   expect size < 20_000 * 200
 }

@@ -1,4 +1,4 @@
-// Any character that's one column wide, and isn't notation, can be a letter.
+// What a legend's letters can be: any characters that are one column wide and aren't notation.
 import timeline { Event, Hold, Interval, Lane, Legend }
 import unicode
 import ./helpers { chars_where }
@@ -30,7 +30,7 @@ fn can_be_letter(char: Char) -> Bool {
 }
 
 // Each letter is an event, names an interval from inside and from the margin, and is held.
-test "every such character is read and drawn in each place that a letter can be" {
+test "every character that can be a letter is read and drawn in each place that one can be" {
   letters = chars_where(can_be_letter)
   expect letters.has('a') and letters.has('ｱ') and letters.has('𝄞')
   for letter in letters {

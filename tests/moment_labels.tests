@@ -49,7 +49,7 @@ test "a clock time that's earlier in the day than the label before is on the nex
     == [Lane { ..night_shift("2027-03-02T06:00"), events: [point("B", "2027-03-02T16:00")] }]
 }
 
-test "so is the same clock time, after a break too, and at the end of a year" {
+test "an earlier or equal clock time is on the next day after a break, and at the end of a year" {
   expect parse_capitals<Moment>("""
     15m | 2027-12-31T22:00 ~ 06:00 ~ 06:00
     x   | a----------------~~a-----~~a----
@@ -67,7 +67,7 @@ test "two labels on either side of midnight show the step" {
     ]
 }
 
-test "the first label still needs its date, and a time of day still ends at midnight" {
+test "the first label needs its date, and a ruler of times of day ends at midnight" {
   expect parse_capitals<Moment>("1h | 22:00   06:00") fails ParseError {
     column: 6,
     problem: :bad_label("22:00"),
@@ -130,7 +130,7 @@ test "a clock time that's one space after a date is refused, whatever the step" 
 
 fn time_at(ruler: Str, column: Int) -> Moment? { parse_capitals<Moment>(ruler).time_at(column) }
 
-test "other labels can be one space apart, and a clock time can be further from a date" {
+test "two dates can be one space apart, and a clock time can be further from a date" {
   expect time_at("1d | 2027-03-01 2027-03-12", 11) == at<Moment>("2027-03-12")
   expect time_at("1h | 2027-03-01T00:00 17:00", 17) == at<Moment>("2027-03-01T17:00")
   expect time_at("15m | 2027-03-01 ~ 11:00", 13) == at<Moment>("2027-03-01T11:00")
@@ -189,7 +189,7 @@ test "a fitted ruler doesn't repeat the date just because midnight has passed" {
     """
 }
 
-test "it has the date after a break if that has changed, and at midnight" {
+test "a fitted label has the date after a break if that has changed, and at midnight" {
   expect fit([
     points<Moment>("2027-03-01T23:45 2027-03-02T00:04 2027-03-02T23:00 2027-03-03T01:00"),
   ]) == """
@@ -233,7 +233,7 @@ test "a moment that's beyond the years that can be written is named, if it needs
   expect "{error}".starts_with("can't fit a ruler: no label would read back as 1970-01-01 + -")
 }
 
-test "a refitted ruler has clock times too, and the lines around it keep their dates" {
+test "a refitted ruler has clock times, and the lines around it keep their dates" {
   expect failure("1h  | 2027-03-01T22:00\nann | [a------)", [night_shift("2027-03-02T06:30")])
     == """
       # refitted, since the diagram has no column for 2027-03-02T06:30
@@ -255,7 +255,7 @@ fn eleven_hours(later: [Str]) -> Lane<Moment, Text> {
   Lane { name: "x", events: events + later.map(label => point<Moment>("A", label)) }
 }
 
-test "a fitted ruler leaves such a time without a label" {
+test "a fitted ruler leaves out a clock time that would be one space after a date" {
   expect fit([eleven_hours(["2027-03-01T12:00"])]) == """
     1h | 2027-03-01  12:00
     x  | a----------ba----
@@ -268,7 +268,7 @@ test "a fitted ruler leaves such a time without a label" {
     """
 }
 
-test "it keeps its column if a break comes next" {
+test "a clock time that's left out after a date keeps its column if a break comes next" {
   expect fit([eleven_hours(["2027-03-05"])]) == """
     1h | 2027-03-01  ~ 2027-03-05
     x  | a----------b~~a---------
@@ -276,7 +276,7 @@ test "it keeps its column if a break comes next" {
     """
 }
 
-test "a refitted ruler leaves it without a label too" {
+test "a refitted ruler leaves out a clock time that would be one space after a date" {
   expect parse_capitals<Moment>("1d | 2027-03-01\nx  | a").compare([eleven_hours([])]) == """
     # refitted, since the diagram has no column for 2027-03-01T11:00
     1h | 2027-03-01

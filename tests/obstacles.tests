@@ -32,7 +32,7 @@ test "every time that has no column is named, with where it falls" {
     """
 }
 
-test "a value with no letter, and a stretch with no length, are named too" {
+test "a value with no letter, and a stretch with no length, are named" {
   lane = Lane<Int, Text> {
     name: "x",
     intervals: [Interval { start: :closed(5), end: :closed(each(5, 0)), value: "ant" }],

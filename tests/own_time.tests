@@ -1,3 +1,4 @@
+// Types of time that a caller might write. Between them, they use each optional member of `Time`.
 import timeline { Event, Lane, Legend, ParseError, ParseProblem, Time }
 import ./helpers { a_at, failure, fit, fit_error, parse_capitals, points }
 import ./plans { label }
@@ -60,7 +61,7 @@ Picos is Time {
   fn label(self) -> Text { "{@count}" }
 }
 
-test "so is one whose steps are lengths, if a round one fits" {
+test "a type whose steps are lengths is fitted with nothing added, if a round one fits" {
   expect fit([points<Picos>("0 10000000000")]) == "10us | 0\nx    | aa\n"
   expect fit_error([points<Picos>("0 7")]).problem is none
 }
@@ -80,7 +81,7 @@ Frame is Time {
   }
 }
 
-test "any other type needs to be given a step" {
+test "a type whose steps aren't numbers or lengths needs to be given a step" {
   frames = [points<Frame>("96 108 118")]
   expect fit_error(frames).problem == :no_round_step
   expect fit(frames, "2f") == "2f | 96f   108′ 118′\nx  | a-----a----a---\n"
@@ -127,7 +128,7 @@ Lap is Time {
   }
 }
 
-test "its own labels are given the one before, with or without a break" {
+test "a type that writes its own labels is given the one before, with or without a break" {
   expect fit([points<Lap>("7 10 50")]) == "1 | 7  +3 ~ +40\nx | a--a--~~a--\n"
 }
 

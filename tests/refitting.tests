@@ -26,13 +26,13 @@ test "a meeting that's five minutes late stays in the picture" {
     """
 }
 
-test "drawing under my own ruler still refuses it" {
+test "`draw` never refits, so it refuses a meeting that's five minutes late" {
   diagram = parse_capitals<TimeOfDay>(morning)
   expect diagram.draw(room("09:35", "10:35")) fails error
     and error.times() == [at<TimeOfDay>("09:35"), at("10:35")]
 }
 
-test "so does one that ends a millisecond late, or past the end of the ruler" {
+test "a meeting that ends a millisecond late, or past the end of the ruler, stays in the picture" {
   expect failure(morning, room("09:30", "10:30:00.001")) == """
     # refitted, since the diagram has no column for 10:30:00.001
     1ms  | 09:00 ~ 09:30 ~ 10:30
@@ -127,7 +127,7 @@ test "inputs play a part in the fit, and whatever has another obstacle doesn't" 
     """
 }
 
-test "nor does an expected value that equals nothing" {
+test "an expected value that equals nothing plays no part in the fit" {
   diagram = timeline.parse<Int, F64>("1 | 0\nx | n", Legend([('n', 0.0 / 0.0), ('b', 1.0)]))
   picture = diagram.compare([Lane { name: "x", events: [Event { at: 9, value: 1.0 }] }])
   expect picture.lines()[1] == "1 | 9" and picture.ends_with("has no letter in the legend\n")

@@ -72,7 +72,7 @@ test "a label that's too early after a break is told what time the columns reach
   expect refusal<Int>("10 | 100 ~ 131") == "accepted"
 }
 
-test "it isn't if the last column before the break has no time, or if there's no break" {
+test "an early label is told no time if the column before its break has none, or with no break" {
   expect refusal<TimeOfDay>("1h | 22:00 ~ 23:00") == "line 1, column 14: {too_early}"
   expect refusal<Int>("| 5 3") == "line 1, column 5: {too_early}"
   expect refusal<Int>("| 0 ~ 5 3") == "line 1, column 9: {too_early}"
