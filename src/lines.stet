@@ -54,6 +54,8 @@ fn read_content(number: Int, line: Str) -> Str fails ParseError {
 
   // Only the first `#` matters, since either the rest are in its comment or the line is refused.
   prove line[..before.size] == before and line[before.size + 1..] == after
+
+  // There's no `#` before it, so no comment begins there.
   prove every at in 0..before.size { not stands_alone(line, at) }
   prove stands_alone(line, before.size) == is_alone
   prove range_list(0, line.size)[before.size] == before.size
