@@ -69,7 +69,7 @@ fn Canvas.column_of(self, at: T) -> Size fails DrawProblem<T> {
     :unruled(_, grid) => {
       if grid is some(chosen) and chosen.problem_at(at) is some(problem) { fail problem }
 
-      // Nothing is painted without a ruler, so any column will do.
+      // `sift` keeps no marks without a ruler, so any column will do.
       0
     }
   }

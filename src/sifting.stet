@@ -3,7 +3,8 @@
 part of timeline
 
 // `placed` is what can be drawn, and `rejects` is all the rest. `sound` is what could be drawn if
-// every time had a column, which is what a refitted picture shows.
+// every time had a column, which is what a refitted picture shows. With no ruler, there are only
+// rejects.
 data Sifted<T: Time, V: Copy + Owned> {
   placed: List<PlacedLane> = [],
   rejects: List<Reject<T, V>> = [],
@@ -57,7 +58,7 @@ fn Canvas.sift(self, lanes: [Lane<T, V>]) -> Sifted<T, V> {
     has_good_name = name_problem is none
     prove has_good_name == is_well_named(lanes, done)
     (marks, items) = @sift_items(name, has_good_name, lane.items(), edit sifted.rejects)
-    if has_good_name {
+    if has_good_name and self is :ruled(_) {
       sifted.placed.push(PlacedLane { name, marks })
       sifted.sound.push(SoundLane { name, items })
     }
