@@ -7,7 +7,7 @@
 4. Whatever is drawn reads back as exactly the data that I gave, or I'm told every time that has no column. That holds under my ruler, under a fitted one, and for both sides of a refitted picture, which share one ruler. Nothing is rounded or lost in a break, however near or far apart the times are.
 5. No mark that I drew is ignored or guessed at. It's in the data, or in a comment whose `#` stands alone, or the diagram is refused.
 6. A comparison passes only if my results are just what the diagram shows. Neither refitting nor the size of its picture ever changes whether it passes.
-7. Only a `Moment` ruler runs past midnight on clock times. Such a label is after the label before it, by at most a day, and only moves to the next day if it would be refused on the same one.
+7. Only `Moment`'s `read_label` runs past midnight on clock times. Such a label is after the label before it, by at most a day, and only moves to the next day if it would be refused on the same one.
 8. A `Moment` that's written with a space in place of its `T` is never read as two labels, and no fitted ruler looks like one.
 
 ## Other rules
@@ -24,7 +24,7 @@
 - A label or a step that's finer than its type is refused, and never rounded.
 - A `TimeOfDay` ruler has no 24:00, so nothing can end at midnight. A `Moment` label can't have an offset from UTC.
 - A `Moment`'s clock time never takes its day from its column, so it's refused if the scale puts it more than a day after the label before.
-- A type of my own whose `read_label` calls `Moment`'s runs past midnight too, but it doesn't refuse a clock time that's one space after a date.
+- A type of my own doesn't refuse a clock time that's one space after a date just because its `read_label` calls `Moment`'s.
 - If a fitted ruler leaves out such a clock time and a break comes next, the `~` is two spaces after the date, so that the time keeps its column.
 - If two letters have the same value, they match each other, and the first in the legend is drawn.
 - Data that has only one time is fitted with the type's smallest step.
